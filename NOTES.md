@@ -1,0 +1,14 @@
+# Notes
+
+## Open questions about the spec
+- **Does "a square grid" mean square cells, or equal sides?** It's taken to mean square cells, so a grid may be any rectangle. Cropping and joining would be of little use otherwise.
+- **Is the grid's own border part of a paste's seam?** It's taken to be. The seam is the whole rim of the pasted grid, so a patch can't knock out an outer wall without the caller being asked.
+- **Do cells that only touch at a corner share an outline?** They're taken not to, and each gets a loop of its own.
+
+## Rules that must always hold
+1. Neighboring cells see the same edge, with a directed value reversed for the opposite side, and the cells around a corner see the same corner.
+2. Changing one cell, edge or corner changes nothing else.
+3. A cell keeps its own edges and corners when the grid is cropped, rotated, mirrored, pasted or joined, and a one-way door still leads into the same room.
+4. Four quarter turns, or two identical mirrorings, restore everything.
+5. Where two grids disagree along a seam, I decide what stays. A paste that's refused changes nothing.
+6. A region's outline has exactly the edges with the region on one side only, each of them once.
