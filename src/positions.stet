@@ -1,0 +1,83 @@
+// Names for the cells, edges and corners of the plane. They don't belong to any one grid.
+
+part of wallgrid
+
+// x grows to the east and y to the south, so (0, 0) is a grid's north-west cell.
+pub data Cell { x: Int, y: Int }
+
+// A point where four cells meet. It has the x and y of the cell to its south-east.
+pub data Corner { x: Int, y: Int }
+
+// An edge as one of its two cells sees it, looking out through `side`. The other cell's name for
+// the same edge is `opposite()`.
+pub data Edge { cell: Cell, side: Side }
+
+// dx and dy lead to the neighbor on that side.
+pub table Side | dx: Int | dy: Int {
+  north        | 0       | -1
+  east         | 1       | 0
+  south        | 0       | 1
+  west         | -1      | 0
+}
+
+// One of a cell's four corners. dx and dy lead from the cell's x and y to the corner's.
+pub table Diagonal | dx: Int | dy: Int {
+  north_west       | 0       | 0
+  north_east       | 1       | 0
+  south_east       | 1       | 1
+  south_west       | 0       | 1
+}
+
+pub fn Side.clockwise(self) -> Side {
+  match self {
+    :north => :east
+    :east => :south
+    :south => :west
+    :west => :north
+  }
+}
+
+pub fn Side.counterclockwise(self) -> Side {
+  match self {
+    :north => :west
+    :west => :south
+    :south => :east
+    :east => :north
+  }
+}
+
+pub fn Side.opposite(self) -> Side {
+  match self {
+    :north => :south
+    :east => :west
+    :south => :north
+    :west => :east
+  }
+}
+
+pub fn Cell.new(x: Int, y: Int) -> Cell { Cell { x, y } }
+
+pub fn Corner.new(x: Int, y: Int) -> Corner { Corner { x, y } }
+
+pub fn Cell.neighbor(self, side: Side) -> Cell { Cell(@x + side.dx, @y + side.dy) }
+
+pub fn Cell.edge(self, side: Side) -> Edge { Edge { cell: self, side } }
+
+pub fn Cell.corner(self, diagonal: Diagonal) -> Corner {
+  Corner(@x + diagonal.dx, @y + diagonal.dy)
+}
+
+// The same edge, as the cell on its other side sees it.
+pub fn Edge.opposite(self) -> Edge { @cell.neighbor(@side).edge(@side.opposite()) }
+
+// An edge runs clockwise around its cell, from `start` to `end`.
+pub fn Edge.start(self) -> Corner {
+  @cell.corner(match @side {
+    :north => :north_west
+    :east => :north_east
+    :south => :south_east
+    :west => :south_west
+  })
+}
+
+pub fn Edge.end(self) -> Corner { @cell.edge(@side.clockwise()).start() }
