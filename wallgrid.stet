@@ -3,4 +3,6 @@
 
 pub module
 
-part src/positions
+import type_parts { Optional }
+
+part src/positions, src/edge_values

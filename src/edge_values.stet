@@ -1,0 +1,60 @@
+// What a type has to say to be stored on edges, and some types that are ready to use.
+
+part of wallgrid
+
+// A value on an edge. It always describes the edge as seen from one cell, looking out.
+//
+// Each member has to undo itself when it's called twice, and their order mustn't matter. A grid
+// relies on that to give back what it was given.
+pub trait EdgeValue: Owned + Copy {
+  // The same edge as seen from the other side, so that "out" is "in" and "left" is "right". A value
+  // with no direction returns itself.
+  reversed(self) -> Self uses nothing
+
+  // The same edge as seen in a mirror, so that "left" is "right" but "out" is still "out". Only a
+  // value that points along its edge needs this, such as a door with a hinge at one end.
+  mirrored(self) -> Self uses nothing { self }
+}
+
+// A wall that's there or isn't. Numbers aren't edge values, since a cost is the same from both
+// sides and a flow isn't: use Undirected or Flow to say which is meant.
+pub Bool is EdgeValue {
+  fn reversed(self) -> Bool { self }
+}
+
+pub Optional<E: EdgeValue> is EdgeValue {
+  fn reversed(self) -> E? { @map(value => value.reversed()) }
+  fn mirrored(self) -> E? { @map(value => value.mirrored()) }
+}
+
+// Any value that's the same from both sides, such as a cost or a material.
+pub data Undirected<T: Owned + Copy> { value: T }
+
+pub Undirected<T> is EdgeValue {
+  fn reversed(self) -> Undirected<T> { self }
+}
+
+// How much leaves the cell through this edge. It's negative if the flow comes in.
+pub data Flow { outward: F64 }
+
+pub Flow is EdgeValue {
+  fn reversed(self) -> Flow { Flow { outward: -@outward } }
+}
+
+// A wall, an opening or a one-way door.
+pub table Passage | can_leave: Bool | can_enter: Bool {
+  wall            | false           | false
+  open            | true            | true
+  exit_only       | true            | false
+  entry_only      | false           | true
+}
+
+pub Passage is EdgeValue {
+  fn reversed(self) -> Passage {
+    match self {
+      :exit_only => :entry_only
+      :entry_only => :exit_only
+      :wall | :open => self
+    }
+  }
+}

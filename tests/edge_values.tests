@@ -1,0 +1,46 @@
+import wallgrid { EdgeValue, Flow, Passage, Undirected }
+
+fn is_lawful<E: EdgeValue + Equal>(value: E) -> Bool {
+  value.reversed().reversed() == value
+    and value.mirrored().mirrored() == value
+    and value.reversed().mirrored() == value.mirrored().reversed()
+}
+
+test "the ready-made values keep the trait's laws" (wall: Bool, door: Passage?, name: Text) {
+  expect is_lawful(wall) and is_lawful(door) and is_lawful(Undirected { value: name })
+  expect is_lawful(Flow { outward: each(0.0, 2.5, F64.infinity()) })
+}
+
+test "whoever may leave on one side may enter on the other" {
+  passage = each(Passage.all)
+  expect passage.reversed().can_enter == passage.can_leave
+  expect passage.reversed().can_leave == passage.can_enter
+  expect passage.mirrored() == passage
+}
+
+test "what flows out of one cell flows into the other" {
+  expect Flow { outward: 2.5 }.reversed() == Flow { outward: -2.5 }
+  expect Flow { outward: 2.5 }.mirrored() == Flow { outward: 2.5 }
+}
+
+test "an undirected value is the same from both sides" {
+  expect true.reversed() and not false.reversed()
+  expect Undirected { value: 7 }.reversed().value == 7
+}
+
+type Hinge = left | right
+
+Hinge is EdgeValue {
+  fn reversed(self) -> Hinge {
+    if self == :left { :right } else { :left }
+  }
+
+  fn mirrored(self) -> Hinge { @reversed() }
+}
+
+test "an optional passes both calls on to its value" {
+  door: Hinge? = Hinge.left
+  no_door: Hinge? = none
+  expect door.reversed() == Hinge.right and door.mirrored() == Hinge.right
+  expect no_door.reversed() is none and no_door.mirrored() is none
+}
