@@ -4,5 +4,6 @@
 pub module
 
 import type_parts { Optional }
+import ./src/plane { Plane }
 
-part src/positions, src/edge_values
+part src/positions, src/edge_values, src/grid

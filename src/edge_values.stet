@@ -3,9 +3,6 @@
 part of wallgrid
 
 // A value on an edge. It always describes the edge as seen from one cell, looking out.
-//
-// Each member has to undo itself when it's called twice, and their order mustn't matter. A grid
-// relies on that to give back what it was given.
 pub trait EdgeValue: Owned + Copy {
   // The same edge as seen from the other side, so that "out" is "in" and "left" is "right". A value
   // with no direction returns itself.
@@ -14,6 +11,34 @@ pub trait EdgeValue: Owned + Copy {
   // The same edge as seen in a mirror, so that "left" is "right" but "out" is still "out". Only a
   // value that points along its edge needs this, such as a door with a hinge at one end.
   mirrored(self) -> Self uses nothing { self }
+
+  // A grid relies on these laws to give back what it was given. They're proved for each type,
+  // and only a generic type needs to say anything here, as Optional does below.
+  spec keeps_laws(self) -> Bool {
+    claim result
+    claim identical(@reversed().reversed(), self)
+    claim identical(@mirrored().mirrored(), self)
+    claim identical(@mirrored().reversed(), @reversed().mirrored())
+
+    true
+  }
+}
+
+// Makes the laws known for all values at once.
+proof fn edge_value_laws<E: EdgeValue>() {
+  claim every value: E { identical(value.reversed().reversed(), value) } by {
+    prove value.keeps_laws()
+  }
+
+  claim every value: E { identical(value.mirrored().mirrored(), value) } by {
+    prove value.keeps_laws()
+  }
+
+  claim every value: E {
+    identical(value.mirrored().reversed(), value.reversed().mirrored())
+  } by {
+    prove value.keeps_laws()
+  }
 }
 
 // A wall that's there or isn't. Numbers aren't edge values, since a cost is the same from both
@@ -23,8 +48,11 @@ pub Bool is EdgeValue {
 }
 
 pub Optional<E: EdgeValue> is EdgeValue {
-  fn reversed(self) -> E? { @map(value => value.reversed()) }
-  fn mirrored(self) -> E? { @map(value => value.mirrored()) }
+  fn reversed(self) -> E? { (try self).reversed() }
+  fn mirrored(self) -> E? { (try self).mirrored() }
+  spec fn keeps_laws(self) -> Bool {
+    if self is some(value) { value.keeps_laws() } else { true }
+  }
 }
 
 // Any value that's the same from both sides, such as a cost or a material.

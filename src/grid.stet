@@ -1,0 +1,174 @@
+// The grid itself, and reading and writing one value at a time.
+
+part of wallgrid
+
+// Holds a C on each cell, an E on each edge and a K on each corner, including those on its border.
+//
+// An edge is stored once, as it's seen looking east or south, under the x and y of the cell that it
+// is the west or north side of.
+pub type Grid<C: Owned + Copy, E: EdgeValue, K: Owned + Copy> {
+  pub readonly width: Size,
+  pub readonly height: Size,
+  cell_values: Plane<C>,
+  eastward: Plane<E>,
+  southward: Plane<E>,
+  corner_values: Plane<K>,
+}
+  claim @cell_values.width == @width and @cell_values.height == @height
+  claim @eastward.width == @width + 1 and @eastward.height == @height
+  claim @southward.width == @width and @southward.height == @height + 1
+  claim @corner_values.width == @width + 1 and @corner_values.height == @height + 1
+
+Grid is Equal
+
+// Something would reach beyond a grid of this size.
+pub data OutOfBounds { width: Size, height: Size }
+
+OutOfBounds is Shown {
+  fn text(self) -> Text { "outside the grid, which is {@width} by {@height} cells" }
+}
+
+// Makes a grid with the same values everywhere. `edge` is what's seen looking east or south.
+pub fn Grid.filled(width: Size, height: Size, cell: C, edge: E, corner: K) -> Grid<C, E, K> {
+  Grid.filled_by(width, height, _ => cell, _ => edge, _ => corner)
+}
+
+// Makes a grid by asking once for each value. Each edge is asked for looking east or south, so
+// along the west and north borders its cell is outside the grid.
+pub fn Grid.filled_by<C: Owned + Copy, E: EdgeValue, K: Owned + Copy, F>(
+  width: Size,
+  height: Size,
+  cell_at: fn(Cell) -> C fails F,
+  edge_at: fn(Edge) -> E fails F,
+  corner_at: fn(Corner) -> K fails F,
+) -> Grid<C, E, K> fails F {
+  claim if succeeds { result.width == width and result.height == height }
+  claim if F is nothing and succeeds {
+    every cell: Cell {
+      if result.has_cell(cell) { identical(result.cell(cell), some(cell_at(cell))) }
+    }
+  }
+
+  claim if F is nothing and succeeds {
+    every edge: Edge {
+      if result.has_edge(edge) and edge.side is :east | :south {
+        identical(result.edge(edge), some(edge_at(edge)))
+      }
+    }
+  }
+
+  claim if F is nothing and succeeds {
+    every corner: Corner {
+      if result.has_corner(corner) { identical(result.corner(corner), some(corner_at(corner))) }
+    }
+  }
+
+  Grid {
+    width,
+    height,
+    cell_values: Plane.filled_by(width, height, (x, y) => cell_at(Cell(x, y))),
+    eastward: Plane.filled_by(width + 1, height, (x, y) => edge_at(Cell(x - 1, y).edge(:east))),
+    southward: Plane.filled_by(width, height + 1, (x, y) => edge_at(Cell(x, y - 1).edge(:south))),
+    corner_values: Plane.filled_by(width + 1, height + 1, (x, y) => corner_at(Corner(x, y))),
+  }
+}
+
+pub fn Grid.has_cell(self, cell: Cell) -> Bool { 0 <= cell.x < @width and 0 <= cell.y < @height }
+
+// An edge on the border can also be reached from the cell just outside it.
+pub fn Grid.has_edge(self, edge: Edge) -> Bool {
+  Cell { x, y } = edge.cell
+  match edge.side {
+    :north => 0 <= x < @width and 0 <= y <= @height
+    :east => -1 <= x < @width and 0 <= y < @height
+    :south => 0 <= x < @width and -1 <= y < @height
+    :west => 0 <= x <= @width and 0 <= y < @height
+  }
+}
+
+pub fn Grid.has_corner(self, corner: Corner) -> Bool {
+  0 <= corner.x <= @width and 0 <= corner.y <= @height
+}
+
+// Returns the value itself, so `if edit grid.cell(cell) is some(value)` can change it in place.
+pub fn Grid.cell(self, cell: Cell) -> edit C? {
+  if @has_cell(cell) { @cell_values.at(cell.x, cell.y) } else { none }
+}
+
+// Returns a copy of the value, as `edge.cell` sees it.
+pub fn Grid.edge(self, edge: Edge) -> E? {
+  claim (result is not none) == @has_edge(edge)
+
+  if not @has_edge(edge) { return none }
+
+  Cell { x, y } = edge.cell
+  match edge.side {
+    :north => @southward.at(x, y).reversed()
+    :east => @eastward.at(x + 1, y)
+    :south => @southward.at(x, y + 1)
+    :west => @eastward.at(x, y).reversed()
+  }
+}
+
+// Returns the value itself, as `cell` does.
+pub fn Grid.corner(self, corner: Corner) -> edit K? {
+  if @has_corner(corner) { @corner_values.at(corner.x, corner.y) } else { none }
+}
+
+pub fn Grid.set_cell(edit self, cell: Cell, take value: C) fails OutOfBounds {
+  claim fails == not (old self).has_cell(cell)
+  claim if succeeds { identical(@cell(cell), some(old value)) } else { identical(self, old self) }
+  claim every other: Cell {
+    other == cell or identical(@cell(other), (old self).cell(other))
+  }
+
+  claim identical(self, Grid { ..old self, cell_values: @cell_values })
+
+  if not @has_cell(cell) { fail @out_of_bounds() }
+  @cell_values.set(cell.x, cell.y, value)
+}
+
+// `value` is what `edge.cell` will see. Its neighbor will see the reverse.
+pub fn Grid.set_edge(edit self, edge: Edge, take value: E) fails OutOfBounds {
+  claim fails == not (old self).has_edge(edge)
+  claim if succeeds { identical(@edge(edge), some(old value)) } else { identical(self, old self) }
+  claim every other: Edge {
+    fails
+      or other == edge
+      or other == edge.opposite()
+      or identical(@edge(other), (old self).edge(other))
+  }
+
+  claim identical(self, Grid { ..old self, eastward: @eastward, southward: @southward })
+
+  proof edge_value_laws<E>()
+  if not @has_edge(edge) { fail @out_of_bounds() }
+
+  Cell { x, y } = edge.cell
+  match edge.side {
+    :north => @southward.set(x, y, value.reversed())
+    :east => @eastward.set(x + 1, y, value)
+    :south => @southward.set(x, y + 1, value)
+    :west => @eastward.set(x, y, value.reversed())
+  }
+}
+
+pub fn Grid.set_corner(edit self, corner: Corner, take value: K) fails OutOfBounds {
+  claim fails == not (old self).has_corner(corner)
+  claim if succeeds {
+    identical(@corner(corner), some(old value))
+  } else {
+    identical(self, old self)
+  }
+
+  claim every other: Corner {
+    other == corner or identical(@corner(other), (old self).corner(other))
+  }
+
+  claim identical(self, Grid { ..old self, corner_values: @corner_values })
+
+  if not @has_corner(corner) { fail @out_of_bounds() }
+  @corner_values.set(corner.x, corner.y, value)
+}
+
+fn Grid.out_of_bounds(self) -> OutOfBounds { OutOfBounds { width: @width, height: @height } }

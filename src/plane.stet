@@ -1,0 +1,47 @@
+// A rectangle of values, stored row by row. A grid has one for each kind of thing that it holds.
+
+pub type Plane<T: Owned> { pub readonly width: Size, pub readonly height: Size, items: List<T> }
+  claim @items.size == @width * @height
+
+Plane is Equal
+
+// Calls `value_at` with each x and y, row by row.
+pub fn Plane.filled_by<T: Owned, F>(
+  width: Size,
+  height: Size,
+  value_at: fn(Int, Int) -> T fails F,
+) -> Plane<T> fails F {
+  claim if succeeds { result.width == width and result.height == height }
+  claim if F is nothing and succeeds {
+    every x in 0..width {
+      every y in 0..height { identical(result.at(x, y), value_at(x, y)) }
+    }
+  }
+
+  Plane {
+    width,
+    height,
+    items: List.filled_by(width * height, i => value_at(i % width, i / width)),
+  }
+}
+
+pub fn Plane.has(self, x: Int, y: Int) -> Bool { 0 <= x < @width and 0 <= y < @height }
+
+pub fn Plane.at(self, x: Int, y: Int) -> edit T {
+  require @has(x, y)
+
+  @items[y * @width + x]
+}
+
+pub fn Plane.set(edit self, x: Int, y: Int, take value: T) {
+  require @has(x, y)
+  claim @width == old @width and @height == old @height
+  claim identical(@at(x, y), old value)
+  claim every i in 0..@width {
+    every j in 0..@height {
+      (i == x and j == y) or identical(@at(i, j), (old self).at(i, j))
+    }
+  }
+
+  @items[y * @width + x] = value
+}

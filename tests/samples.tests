@@ -1,0 +1,36 @@
+// Grids in which every value is different, so that one in the wrong place is always noticed.
+import wallgrid { EdgeValue, Grid }
+
+// It points both across its edge and along it, so each way of turning it looks different.
+pub data Arrow { id: Int, points_out: Bool, points_right: Bool }
+
+pub Arrow is EdgeValue {
+  fn reversed(self) -> Arrow {
+    Arrow { id: @id, points_out: not @points_out, points_right: not @points_right }
+  }
+
+  fn mirrored(self) -> Arrow { Arrow { ..self, points_right: not @points_right } }
+}
+
+pub type Sample = Grid<Int, Arrow, Text>
+
+// A width or a height.
+pub type Extent = Int where 0 <= it <= 4
+
+// A coordinate in or just around a sample.
+pub type Near = Int where -2 <= it <= 6
+
+// Samples with different `series` have no value in common.
+pub fn numbered(width: Size, height: Size, series: Int = 1) -> Sample {
+  Grid.filled_by(
+    width,
+    height,
+    cell => series * 1000 + cell.y * 10 + cell.x,
+    edge => Arrow {
+      id: series * 1000 + edge.cell.y * 100 + edge.cell.x * 10 + Int(edge.side),
+      points_out: edge.cell.x % 2 == 0,
+      points_right: edge.cell.y % 2 == 0,
+    },
+    corner => "{series}: {corner.x}, {corner.y}",
+  )
+}
