@@ -38,38 +38,38 @@ pub fn Grid.filled(width: Size, height: Size, cell: C, edge: E, corner: K) -> Gr
 pub fn Grid.filled_by<C: Owned + Copy, E: EdgeValue, K: Owned + Copy, F>(
   width: Size,
   height: Size,
-  cell_at: fn(Cell) -> C fails F,
-  edge_at: fn(Edge) -> E fails F,
-  corner_at: fn(Corner) -> K fails F,
+  cell_for: fn(Cell) -> C fails F,
+  edge_for: fn(Edge) -> E fails F,
+  corner_for: fn(Corner) -> K fails F,
 ) -> Grid<C, E, K> fails F {
   claim if succeeds { result.width == width and result.height == height }
   claim if F is nothing and succeeds {
     every cell: Cell {
-      if result.has_cell(cell) { identical(result.cell(cell), some(cell_at(cell))) }
+      if result.has_cell(cell) { identical(result.cell(cell), some(cell_for(cell))) }
     }
   }
 
   claim if F is nothing and succeeds {
     every edge: Edge {
       if result.has_edge(edge) and edge.side is :east | :south {
-        identical(result.edge(edge), some(edge_at(edge)))
+        identical(result.edge(edge), some(edge_for(edge)))
       }
     }
   }
 
   claim if F is nothing and succeeds {
     every corner: Corner {
-      if result.has_corner(corner) { identical(result.corner(corner), some(corner_at(corner))) }
+      if result.has_corner(corner) { identical(result.corner(corner), some(corner_for(corner))) }
     }
   }
 
   Grid {
     width,
     height,
-    cell_values: Plane.filled_by(width, height, (x, y) => cell_at(Cell(x, y))),
-    eastward: Plane.filled_by(width + 1, height, (x, y) => edge_at(Cell(x - 1, y).edge(:east))),
-    southward: Plane.filled_by(width, height + 1, (x, y) => edge_at(Cell(x, y - 1).edge(:south))),
-    corner_values: Plane.filled_by(width + 1, height + 1, (x, y) => corner_at(Corner(x, y))),
+    cell_values: Plane.filled_by(width, height, (x, y) => cell_for(Cell(x, y))),
+    eastward: Plane.filled_by(width + 1, height, (x, y) => edge_for(Cell(x - 1, y).edge(:east))),
+    southward: Plane.filled_by(width, height + 1, (x, y) => edge_for(Cell(x, y - 1).edge(:south))),
+    corner_values: Plane.filled_by(width + 1, height + 1, (x, y) => corner_for(Corner(x, y))),
   }
 }
 
@@ -92,27 +92,19 @@ pub fn Grid.has_corner(self, corner: Corner) -> Bool {
 
 // Returns the value itself, so `if edit grid.cell(cell) is some(value)` can change it in place.
 pub fn Grid.cell(self, cell: Cell) -> edit C? {
-  if @has_cell(cell) { @cell_values.at(cell.x, cell.y) } else { none }
+  if @has_cell(cell) { @cell_at(cell) } else { none }
 }
 
 // Returns a copy of the value, as `edge.cell` sees it.
 pub fn Grid.edge(self, edge: Edge) -> E? {
   claim (result is not none) == @has_edge(edge)
 
-  if not @has_edge(edge) { return none }
-
-  Cell { x, y } = edge.cell
-  match edge.side {
-    :north => @southward.at(x, y).reversed()
-    :east => @eastward.at(x + 1, y)
-    :south => @southward.at(x, y + 1)
-    :west => @eastward.at(x, y).reversed()
-  }
+  if @has_edge(edge) { @edge_at(edge) } else { none }
 }
 
 // Returns the value itself, as `cell` does.
 pub fn Grid.corner(self, corner: Corner) -> edit K? {
-  if @has_corner(corner) { @corner_values.at(corner.x, corner.y) } else { none }
+  if @has_corner(corner) { @corner_at(corner) } else { none }
 }
 
 pub fn Grid.set_cell(edit self, cell: Cell, take value: C) fails OutOfBounds {
@@ -172,3 +164,19 @@ pub fn Grid.set_corner(edit self, corner: Corner, take value: K) fails OutOfBoun
 }
 
 fn Grid.out_of_bounds(self) -> OutOfBounds { OutOfBounds { width: @width, height: @height } }
+
+// These three are for positions that are known to be in the grid.
+
+fn Grid.cell_at(self, cell: Cell) -> edit C { @cell_values.at(cell.x, cell.y) }
+
+fn Grid.edge_at(self, edge: Edge) -> E {
+  Cell { x, y } = edge.cell
+  match edge.side {
+    :north => @southward.at(x, y).reversed()
+    :east => @eastward.at(x + 1, y)
+    :south => @southward.at(x, y + 1)
+    :west => @eastward.at(x, y).reversed()
+  }
+}
+
+fn Grid.corner_at(self, corner: Corner) -> edit K { @corner_values.at(corner.x, corner.y) }

@@ -81,3 +81,9 @@ pub fn Edge.start(self) -> Corner {
 }
 
 pub fn Edge.end(self) -> Corner { @cell.edge(@side.clockwise()).start() }
+
+fn Cell.shifted(self, dx: Int, dy: Int) -> Cell { Cell(@x + dx, @y + dy) }
+
+fn Edge.shifted(self, dx: Int, dy: Int) -> Edge { @cell.shifted(dx, dy).edge(@side) }
+
+fn Corner.shifted(self, dx: Int, dy: Int) -> Corner { Corner(@x + dx, @y + dy) }

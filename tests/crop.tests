@@ -1,0 +1,28 @@
+import wallgrid { Cell, Grid, OutOfBounds, Passage }
+import ./drawing { draw, slide }
+import ./samples { numbered }
+
+test "a crop keeps the walls on its rim" {
+  var plan = Grid.filled(3, 3, "floor", Passage.open, 0)
+  plan.set_edge(Cell(0, 1).edge(:east), :exit_only)
+  room = plan.cropped(Cell(1, 1), 1, 1)
+  expect room.edge(Cell(0, 0).edge(:west)) == :entry_only
+}
+
+test "every crop of a small grid matches cutting its drawing" {
+  grid = numbered(3, 2)
+  (x, y, width, height) = (each(-1..5), each(-1..4), each(0..5), each(0..4))
+  var cut = slide(draw(grid), -x, -y)
+  cut.retain((point, _) => 0 <= point.0 <= 2 * width and 0 <= point.1 <= 2 * height)
+  if cut.size == (2 * width + 1) * (2 * height + 1) {
+    expect draw(grid.cropped(Cell(x, y), width, height)) == cut
+  } else {
+    expect grid.cropped(Cell(x, y), width, height) fails OutOfBounds { width: 3, height: 2 }
+  }
+}
+
+test "a crop that's far away or huge is refused" {
+  far = each(Int.min_value(), Int.max_value())
+  expect numbered(3, 2).cropped(Cell(far, far), 1, 1) fails OutOfBounds { .. }
+  expect numbered(3, 2).cropped(Cell(0, 0), 1 << 56, 1 << 56) fails OutOfBounds { .. }
+}

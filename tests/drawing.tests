@@ -1,0 +1,47 @@
+// A plain model of a grid: marks on a sheet of paper. The cell (x, y) is drawn at (2x + 1, 2y + 1),
+// with its edges and corners on the points around it. An arrow is drawn the way that it points on
+// the sheet, so nothing here knows about sides or reversal.
+import wallgrid { Cell, Corner, Side }
+import ./samples { Sample }
+
+pub type Mark = cell(Int) | arrow(Int, (Int, Int)) | corner(Text)
+pub type Drawing = Map<(Int, Int), Mark>
+
+pub fn draw(grid: Sample) -> Drawing {
+  var drawing = Drawing()
+  for x in -2..grid.width + 2 {
+    for y in -2..grid.height + 2 {
+      if grid.cell(Cell(x, y)) is some(value) { drawing[(2 * x + 1, 2 * y + 1)] = :cell(value) }
+      if grid.corner(Corner(x, y)) is some(value) { drawing[(2 * x, 2 * y)] = :corner(value) }
+      draw_edges(edit drawing, grid, Cell(x, y))
+    }
+  }
+
+  drawing
+}
+
+// Each edge is drawn from both of its cells, which have to agree.
+fn draw_edges(edit drawing: Drawing, grid: Sample, cell: Cell) {
+  for (side, dx, dy) in [
+    (Side.north, 0, -1),
+    (Side.east, 1, 0),
+    (Side.south, 0, 1),
+    (Side.west, -1, 0),
+  ] {
+    arrow = grid.edge(cell.edge(side)) else continue
+    out = if arrow.points_out { 1 } else { -1 }
+    right = if arrow.points_right { 1 } else { -1 }
+    mark = Mark.arrow(arrow.id, (out * dx - right * dy, out * dy + right * dx))
+    point = (2 * cell.x + 1 + dx, 2 * cell.y + 1 + dy)
+    if drawing.get(point) is some(drawn) and drawn != mark {
+      panic("neighbors disagree at {point}")
+    }
+
+    drawing[point] = mark
+  }
+}
+
+// Moves the marks by whole cells.
+pub fn slide(drawing: Drawing, dx: Int, dy: Int) -> Drawing {
+  Map.of_pairs(drawing.map((point, mark) => ((point.0 + 2 * dx, point.1 + 2 * dy), mark)))
+}
