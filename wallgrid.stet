@@ -6,4 +6,4 @@ pub module
 import type_parts { Optional }
 import ./src/plane { Plane }
 
-part src/positions, src/edge_values, src/grid, src/crop
+part src/positions, src/edge_values, src/grid, src/crop, src/transform

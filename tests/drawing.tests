@@ -45,3 +45,21 @@ fn draw_edges(edit drawing: Drawing, grid: Sample, cell: Cell) {
 pub fn slide(drawing: Drawing, dx: Int, dy: Int) -> Drawing {
   Map.of_pairs(drawing.map((point, mark) => ((point.0 + 2 * dx, point.1 + 2 * dy), mark)))
 }
+
+// Moves each mark and arrow by a linear map, and slides the result back to the sheet's origin.
+pub fn turn(drawing: Drawing, move: fn(Int, Int) -> (Int, Int)) -> Drawing {
+  points = drawing.map((point, _) => move(point.0, point.1))
+  left = points.map(point => point.0).min() else panic("every grid has a corner")
+  top = points.map(point => point.1).min() else panic("every grid has a corner")
+  var turned = Drawing()
+  for point, mark in drawing {
+    (x, y) = move(point.0, point.1)
+    turned[(x - left, y - top)] = if mark is :arrow(id, (dx, dy)) {
+      :arrow(id, move(dx, dy))
+    } else {
+      mark
+    }
+  }
+
+  turned
+}
