@@ -25,7 +25,7 @@ pub trait EdgeValue: Owned + Copy {
 }
 
 // Makes the laws known for all values at once.
-proof fn edge_value_laws<E: EdgeValue>() {
+internal proof fn edge_value_laws<E: EdgeValue>() {
   claim every value: E { identical(value.reversed().reversed(), value) } by {
     prove value.keeps_laws()
   }

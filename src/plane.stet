@@ -45,3 +45,18 @@ pub fn Plane.set(edit self, x: Int, y: Int, take value: T) {
 
   @items[y * @width + x] = value
 }
+
+pub spec fn Plane.agrees_at(self, other: Plane<T>, x: Int, y: Int) -> Bool {
+  not @has(x, y) or (other.has(x, y) and identical(@at(x, y), other.at(x, y)))
+}
+
+// A plane is nothing but its size and its values.
+pub proof fn same_values_same_plane<T: Owned>(a: Plane<T>, b: Plane<T>) {
+  require a.width == b.width, a.height == b.height
+  require every x: Int, y: Int { a.agrees_at(b, x, y) }
+  claim identical(a, b)
+
+  prove every i in 0..a.items.size { identical(a.items[i], b.items[i]) } by {
+    prove a.agrees_at(b, i % a.width, i / a.width)
+  }
+}

@@ -1,0 +1,139 @@
+// Laws that span several calls. This file is only here for its proofs, and users can't import it.
+import ./wallgrid {
+  Cell, Corner, Edge, EdgeValue, Grid, Transform, edge_value_laws, same_values_same_grid,
+}
+
+// Each cell of a grid has all of its edges and corners, and no edge dangles.
+pub proof fn parts_belong_together<C: Owned + Copy, E: EdgeValue, K: Owned + Copy>(
+  grid: Grid<C, E, K>,
+  cell: Cell,
+  edge: Edge,
+  corner: Corner,
+) {
+  claim (grid.cell(cell) is not none) == (0 <= cell.x < grid.width and 0 <= cell.y < grid.height)
+  claim (grid.corner(corner) is not none)
+    == (0 <= corner.x <= grid.width and 0 <= corner.y <= grid.height)
+  claim if grid.has_cell(edge.cell) { grid.edge(edge) is not none }
+  claim if grid.has_corner(Corner(edge.cell.x, edge.cell.y)) or grid.has_edge(edge) {
+    (grid.edge(edge) is not none) == (grid.has_corner(edge.start()) and grid.has_corner(edge.end()))
+  }
+}
+
+pub proof fn neighbors_see_the_same_edge<C: Owned + Copy, E: EdgeValue, K: Owned + Copy>(
+  grid: Grid<C, E, K>,
+  edge: Edge,
+) {
+  claim if grid.edge(edge) is some(value) {
+    identical(
+      grid.edge(edge.cell.neighbor(edge.side).edge(edge.side.opposite())),
+      some(value.reversed()),
+    )
+  }
+
+  edge_value_laws<E>()
+}
+
+// An edge stays between the same two cells and the same two corners, so a one-way door leads into
+// the same room. A rotation keeps its ends in order, and a mirroring swaps them.
+pub proof fn transforms_keep_alignment<C: Owned + Copy, E: EdgeValue, K: Owned + Copy>(
+  grid: Grid<C, E, K>,
+  transform: Transform,
+  edge: Edge,
+) {
+  require grid.has_edge(edge)
+
+  spec after = grid.edge_after(transform, edge)
+  spec start = grid.corner_after(transform, edge.start())
+  spec end = grid.corner_after(transform, edge.end())
+
+  claim after.cell == grid.cell_after(transform, edge.cell)
+  claim after.opposite().cell == grid.cell_after(transform, edge.opposite().cell)
+  claim (after.start(), after.end())
+    == if transform.is_mirroring() { (end, start) } else { (start, end) }
+}
+
+pub fn there_and_back<C: Owned + Copy, E: EdgeValue, K: Owned + Copy>(
+  grid: Grid<C, E, K>,
+  transform: Transform,
+) -> Grid<C, E, K> {
+  claim identical(result, grid)
+
+  back = transform.inverse()
+  once = grid.transformed(transform)
+  twice = once.transformed(back)
+
+  proof edge_value_laws<E>()
+  prove every cell: Cell { grid.same_cell(twice, cell) } by {
+    prove if grid.has_cell(cell) {
+      once.cell_after(back, grid.cell_after(transform, cell)) == cell
+    }
+  }
+
+  prove every edge: Edge { grid.same_edge(twice, edge) } by {
+    prove if grid.has_edge(edge) {
+      once.edge_after(back, grid.edge_after(transform, edge)) == edge
+    }
+  }
+
+  prove every corner: Corner { grid.same_corner(twice, corner) } by {
+    prove if grid.has_corner(corner) {
+      once.corner_after(back, grid.corner_after(transform, corner)) == corner
+    }
+  }
+
+  proof same_values_same_grid(grid, twice)
+
+  twice
+}
+
+// With `there_and_back`, this says that two identical mirrorings restore everything.
+pub proof fn a_mirroring_is_its_own_inverse(transform: Transform) {
+  claim if transform is :mirror_left_right | :mirror_top_bottom | :mirror_diagonal
+      | :mirror_antidiagonal {
+    transform.is_mirroring() and transform.inverse() == transform
+  }
+}
+
+pub fn turn_four_times<C: Owned + Copy, E: EdgeValue, K: Owned + Copy>(
+  grid: Grid<C, E, K>,
+  turn: Transform,
+) -> Grid<C, E, K> {
+  require turn is :rotate_clockwise | :rotate_counterclockwise
+  claim identical(result, grid)
+
+  one = grid.transformed(turn)
+  two = one.transformed(turn)
+  three = two.transformed(turn)
+  four = three.transformed(turn)
+
+  prove every cell: Cell { grid.same_cell(four, cell) } by {
+    prove if grid.has_cell(cell) {
+      three.cell_after(
+        turn,
+        two.cell_after(turn, one.cell_after(turn, grid.cell_after(turn, cell))),
+      ) == cell
+    }
+  }
+
+  prove every edge: Edge { grid.same_edge(four, edge) } by {
+    prove if grid.has_edge(edge) {
+      three.edge_after(
+        turn,
+        two.edge_after(turn, one.edge_after(turn, grid.edge_after(turn, edge))),
+      ) == edge
+    }
+  }
+
+  prove every corner: Corner { grid.same_corner(four, corner) } by {
+    prove if grid.has_corner(corner) {
+      three.corner_after(
+        turn,
+        two.corner_after(turn, one.corner_after(turn, grid.corner_after(turn, corner))),
+      ) == corner
+    }
+  }
+
+  proof same_values_same_grid(grid, four)
+
+  four
+}
