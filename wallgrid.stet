@@ -6,4 +6,4 @@ pub module
 import type_parts { Optional }
 import ./src/plane { Plane, same_values_same_plane }
 
-part src/positions, src/edge_values, src/grid, src/crop, src/transform
+part src/positions, src/edge_values, src/grid, src/crop, src/transform, src/seam, src/paste

@@ -46,6 +46,52 @@ pub fn Plane.set(edit self, x: Int, y: Int, take value: T) {
   @items[y * @width + x] = value
 }
 
+// Copies all of `source` into this plane, with its (0, 0) at (left, top).
+pub fn Plane.overwrite<T: Owned + Copy>(edit self, source: Plane<T>, left: Int, top: Int) {
+  require 0 <= left <= @width - source.width, 0 <= top <= @height - source.height
+  claim @width == old @width and @height == old @height
+  claim every x in 0..@width, y in 0..@height {
+    identical(
+      @at(x, y),
+      if source.has(x - left, y - top) {
+        source.at(x - left, y - top)
+      } else {
+        (old self).at(x, y)
+      },
+    )
+  }
+
+  for row in 0..source.height {
+    invariant @width == old @width and @height == old @height
+    invariant every x in 0..@width, y in 0..@height {
+      identical(
+        @at(x, y),
+        if source.has(x - left, y - top) and y - top < row {
+          source.at(x - left, y - top)
+        } else {
+          (old self).at(x, y)
+        },
+      )
+    }
+
+    for column in 0..source.width {
+      invariant @width == old @width and @height == old @height
+      invariant every x in 0..@width, y in 0..@height {
+        identical(
+          @at(x, y),
+          if source.has(x - left, y - top) and (y - top, x - left) < (row, column) {
+            source.at(x - left, y - top)
+          } else {
+            (old self).at(x, y)
+          },
+        )
+      }
+
+      @set(left + column, top + row, source.at(column, row))
+    }
+  }
+}
+
 pub spec fn Plane.agrees_at(self, other: Plane<T>, x: Int, y: Int) -> Bool {
   not @has(x, y) or (other.has(x, y) and identical(@at(x, y), other.at(x, y)))
 }
