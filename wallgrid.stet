@@ -6,4 +6,11 @@ pub module
 import type_parts { Optional }
 import ./src/plane { Plane, same_values_same_plane }
 
-part src/positions, src/edge_values, src/grid, src/crop, src/transform, src/seam, src/paste
+part src/positions
+part src/edge_values
+part src/grid
+part src/crop
+part src/transform
+part src/seam
+part src/paste
+part src/join
