@@ -14,3 +14,4 @@ part src/transform
 part src/seam
 part src/paste
 part src/join
+part src/outline

@@ -1,0 +1,94 @@
+import wallgrid { Cell, Edge, Side, outline, outline_loops }
+import ./samples { Near }
+
+// Makes a region of the # signs in rows that are separated by slashes.
+fn shape(picture: Str) -> Set<Cell> {
+  var region = Set<Cell>()
+  for y, row in picture.split('/').list() {
+    for x, mark in row.bytes {
+      if mark == '#' { region.add(Cell(x, y)) }
+    }
+  }
+
+  region
+}
+
+// Positive if the loop runs clockwise.
+fn area(edges: [Edge]) -> Int {
+  edges.sum(edge => edge.start().x * (edge.end().y - edge.start().y))
+}
+
+fn areas(picture: Str) -> List<Int> {
+  outline_loops(shape(picture)).map(edges => area(edges)).sorted()
+}
+
+// Gives each cell's four edges, and cancels those that two cells share.
+fn uncancelled_edges(region: Set<Cell>) -> Set<Edge> {
+  var edges = Set<Edge>()
+  for cell in region {
+    for side in Side.all {
+      if not edges.swap_remove(cell.edge(side).opposite()) { edges.add(cell.edge(side)) }
+    }
+  }
+
+  edges
+}
+
+fn is_traced_correctly(region: Set<Cell>) -> Bool {
+  expected = uncancelled_edges(region)
+  loops = outline_loops(region)
+  [outline(region), loops.flat_map(edges => edges)].all(
+    edges => edges.size == expected.size and Set.of(edges) == expected
+  ) and loops.all(edges => is_closed(edges))
+}
+
+fn is_closed(edges: [Edge]) -> Bool {
+  for i, edge in edges {
+    if edge.end() != edges[(i + 1) % edges.size].start() { return false }
+  }
+
+  not edges.is_empty()
+}
+
+test "an L is traced clockwise" {
+  [edges] = outline_loops(shape("#./##")) else panic("expected one loop")
+  expect edges.map(edge => (edge.start().x, edge.start().y))
+    == [(0, 0), (1, 0), (1, 1), (2, 1), (2, 2), (1, 2), (0, 2), (0, 1)]
+}
+
+test "an empty region has no outline" {
+  expect outline(Set()).is_empty() and outline_loops(Set()).is_empty()
+}
+
+test "holes run counterclockwise, and islands in them clockwise" {
+  expect areas("###/#.#/###") == [-1, 9]
+  expect areas("#####/#...#/#.#.#/#...#/#####") == [-9, 1, 25]
+}
+
+test "a loop doesn't cross between cells that only touch at a corner" {
+  expect areas("#./.#") == [1, 1] and areas(".#/#.") == [1, 1]
+
+  // The middle is open to the outside through a corner, so it's not a hole.
+  expect areas("##./#.#/###") == [7]
+}
+
+test "every region of a 4 by 3 board is traced correctly" {
+  for bits in 0..1 << 12 {
+    var region = Set<Cell>()
+    for i in 0..12 {
+      if ((bits >> i) & 1) == 1 { region.add(Cell(i % 4, i / 4)) }
+    }
+
+    expect is_traced_correctly(region)
+  }
+}
+
+test "cells may come in any order, and more than once" (cells: List<(Near, Near)>) {
+  expect is_traced_correctly(Set.of(cells.map(((x, y)) => Cell(x, y))))
+}
+
+test "cells at opposite ends of Int's range aren't neighbors" {
+  (low, high) = (Int.min_value(), Int.max_value())
+  region = Set.of([Cell(low, low), Cell(high, low), Cell(high, high), Cell(high - 1, high)])
+  expect outline_loops(region).map(edges => edges.size) == [4, 4, 6]
+}
