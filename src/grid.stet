@@ -135,14 +135,7 @@ pub fn Grid.set_edge(edit self, edge: Edge, take value: E) fails OutOfBounds {
 
   proof edge_value_laws<E>()
   if not @has_edge(edge) { fail @out_of_bounds() }
-
-  Cell { x, y } = edge.cell
-  match edge.side {
-    :north => @southward.set(x, y, value.reversed())
-    :east => @eastward.set(x + 1, y, value)
-    :south => @southward.set(x, y + 1, value)
-    :west => @eastward.set(x, y, value.reversed())
-  }
+  @put_edge(edge, value)
 }
 
 pub fn Grid.set_corner(edit self, corner: Corner, take value: K) fails OutOfBounds {
@@ -165,7 +158,7 @@ pub fn Grid.set_corner(edit self, corner: Corner, take value: K) fails OutOfBoun
 
 fn Grid.out_of_bounds(self) -> OutOfBounds { OutOfBounds { width: @width, height: @height } }
 
-// These three are for positions that are known to be in the grid.
+// These are for positions that are known to be in the grid.
 
 fn Grid.cell_at(self, cell: Cell) -> edit C { @cell_values.at(cell.x, cell.y) }
 
@@ -176,6 +169,16 @@ fn Grid.edge_at(self, edge: Edge) -> E {
     :east => @eastward.at(x + 1, y)
     :south => @southward.at(x, y + 1)
     :west => @eastward.at(x, y).reversed()
+  }
+}
+
+fn Grid.put_edge(edit self, edge: Edge, take value: E) {
+  Cell { x, y } = edge.cell
+  match edge.side {
+    :north => @southward.set(x, y, value.reversed())
+    :east => @eastward.set(x + 1, y, value)
+    :south => @southward.set(x, y + 1, value)
+    :west => @eastward.set(x, y, value.reversed())
   }
 }
 

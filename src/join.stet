@@ -26,37 +26,37 @@ pub fn Grid.joined<C: Owned + Copy, E: EdgeValue + Equal, K: Owned + Copy + Equa
   }
 
   ours = other.attachment(side.opposite())
-  theirs = @attachment(side)
-  Grid.filled_by(
-    if side is :east | :west { @width + other.width } else { @width },
-    if side is :east | :west { @height } else { @height + other.height },
-    cell => {
-      here = cell.shifted(-ours.x, -ours.y)
-      if @has_cell(here) {
-        @cell_at(here)
-      } else {
-        other.cell_at(cell.shifted(-theirs.x, -theirs.y))
-      }
-    },
-    edge => {
-      here = edge.shifted(-ours.x, -ours.y)
-      there = edge.shifted(-theirs.x, -theirs.y)
-      if not other.has_edge(there) { return @edge_at(here) }
-      if not @has_edge(here) { return other.edge_at(there) }
-      settled_edge(here, side, @edge_at(here), other.edge_at(there), edge_rule)
-    },
-    corner => {
-      here = corner.shifted(-ours.x, -ours.y)
-      there = corner.shifted(-theirs.x, -theirs.y)
-      if not other.has_corner(there) { return @corner_at(here) }
-      if not @has_corner(here) { return other.corner_at(there) }
-      settled(here, @corner_at(here), other.corner_at(there), corner_rule)
-    },
-  )
+  at = @attachment(side).shifted(-ours.x, -ours.y)
+  seam = @settle(other, at, @border(side), @border_corners(side), edge_rule, corner_rule)
+  var both = if side is :east | :south {
+    @followed_by(other, side)
+  } else {
+    other.followed_by(self, side.opposite())
+  }
+
+  both.stitch(seam, ours)
+  both
 }
 
-fn Grid.length(self, side: Side) -> Size {
-  if side is :east | :west { @height } else { @width }
+// Puts `other` to the east or the south. The line that they share has this grid's values.
+fn Grid.followed_by(self, other: Grid<C, E, K>, side: Side) -> Grid<C, E, K> {
+  at = @attachment(side)
+  Grid.filled_by(
+    at.x + other.width,
+    at.y + other.height,
+    cell => {
+      if @has_cell(cell) { return @cell_at(cell) }
+      other.cell_at(cell.shifted(-at.x, -at.y))
+    },
+    edge => {
+      if @has_edge(edge) { return @edge_at(edge) }
+      other.edge_at(edge.shifted(-at.x, -at.y))
+    },
+    corner => {
+      if @has_corner(corner) { return @corner_at(corner) }
+      other.corner_at(corner.shifted(-at.x, -at.y))
+    },
+  )
 }
 
 // Where the north-west cell of a grid that's attached to this side ends up in the joined grid.

@@ -15,37 +15,26 @@ pub fn Grid.paste<C: Owned + Copy, E: EdgeValue + Equal, K: Owned + Copy + Equal
   if not @has_room(at, patch.width, patch.height) { fail @out_of_bounds() }
 
   // A rule may fail, so the whole seam is settled before anything is written.
-  fitted = Grid.filled_by(
-    patch.width,
-    patch.height,
-    cell => patch.cell_at(cell),
-    edge => {
-      inward = patch.inward_side(edge) else return patch.edge_at(edge)
-      here = edge.shifted(at.x, at.y)
-      settled_edge(here, inward, @edge_at(here), patch.edge_at(edge), edge_rule)
-    },
-    corner => {
-      if not patch.is_on_rim(corner) { return patch.corner_at(corner) }
-      here = corner.shifted(at.x, at.y)
-      settled(here, @corner_at(here), patch.corner_at(corner), corner_rule)
-    },
-  )
-
-  @overwrite(fitted, at)
+  seam = @settle(patch, at, patch.rim_edges(at), patch.rim_corners(at), edge_rule, corner_rule)
+  @overwrite(patch, at)
+  @stitch(seam, Cell(0, 0))
 }
 
-// The way into this grid through one of its edges, or none if the edge isn't on its rim.
-fn Grid.inward_side(self, edge: Edge) -> Side? {
-  Corner { x, y } = edge.start()
-  if edge.side is :east | :west {
-    if x == 0 { :east } else if x == @width { :west } else { none }
-  } else {
-    if y == 0 { :south } else if y == @height { :north } else { none }
-  }
+// The edges around this grid when it's placed at `at`, each once and looking in.
+fn Grid.rim_edges(self, at: Cell) -> List<Edge> {
+  var edges = @border(:north) + @border(:west)
+
+  // With no height or no width, two sides are the same line.
+  if @height > 0 { edges += @border(:south) }
+  if @width > 0 { edges += @border(:east) }
+  edges.map(edge => edge.opposite().shifted(at.x, at.y))
 }
 
-fn Grid.is_on_rim(self, corner: Corner) -> Bool {
-  corner.x == 0 or corner.x == @width or corner.y == 0 or corner.y == @height
+// The corners around this grid when it's placed at `at`, each once.
+fn Grid.rim_corners(self, at: Cell) -> List<Corner> {
+  var corners = Set<Corner>()
+  for side in Side.all { corners.extend(@border_corners(side)) }
+  corners.map(corner => corner.shifted(at.x, at.y))
 }
 
 fn Grid.overwrite(edit self, patch: Grid<C, E, K>, at: Cell) {

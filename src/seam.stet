@@ -45,16 +45,31 @@ pub fn refuse_corner<K: Owned>(disagreement: Disagreement<Corner, K>) -> K fails
   fail :corner(disagreement.at)
 }
 
-// The arguments and the result are as `edge` sees them. The rule is asked facing `toward_incoming`.
-fn settled_edge<E: EdgeValue + Equal, F>(
-  edge: Edge,
-  toward_incoming: Side,
-  take existing: E,
-  take incoming: E,
-  rule: fn(Disagreement<Edge, E>) -> E fails F,
-) -> E fails F {
-  if edge.side == toward_incoming { return settled(edge, existing, incoming, rule) }
-  settled(edge.opposite(), existing.reversed(), incoming.reversed(), rule).reversed()
+// The values that are to stay along a seam, by their positions in the existing grid.
+type Seam<E: Owned, K: Owned> { edges: List<(Edge, E)>, corners: List<(Corner, K)> }
+
+// Decides what stays at these positions, if `incoming` has its north-west cell at `at`.
+fn Grid.settle<C: Owned + Copy, E: EdgeValue + Equal, K: Owned + Copy + Equal, F>(
+  self,
+  incoming: Grid<C, E, K>,
+  at: Cell,
+  edges: [Edge],
+  corners: [Corner],
+  edge_rule: fn(Disagreement<Edge, E>) -> E fails F,
+  corner_rule: fn(Disagreement<Corner, K>) -> K fails F,
+) -> Seam<E, K> fails F {
+  var seam = Seam<E, K> { edges: [], corners: [] }
+  for edge in edges {
+    offered = incoming.edge_at(edge.shifted(-at.x, -at.y))
+    seam.edges.push((edge, settled(edge, @edge_at(edge), offered, edge_rule)))
+  }
+
+  for corner in corners {
+    offered = incoming.corner_at(corner.shifted(-at.x, -at.y))
+    seam.corners.push((corner, settled(corner, @corner_at(corner), offered, corner_rule)))
+  }
+
+  seam
 }
 
 fn settled<Position: Plain, Value: Owned + Equal, F>(
@@ -64,4 +79,36 @@ fn settled<Position: Plain, Value: Owned + Equal, F>(
   rule: fn(Disagreement<Position, Value>) -> Value fails F,
 ) -> Value fails F {
   if existing == incoming { existing } else { rule(Disagreement { at, existing, incoming }) }
+}
+
+// Writes a seam into a grid in which the existing grid's north-west cell is at `origin`.
+fn Grid.stitch(edit self, seam: Seam<E, K>, origin: Cell) {
+  for (edge, value) in seam.edges { @put_edge(edge.shifted(origin.x, origin.y), value) }
+  for (corner, value) in seam.corners {
+    @corner_values.set(corner.x + origin.x, corner.y + origin.y, value)
+  }
+}
+
+// The edges along one side of the grid, looking out, from west to east or from north to south.
+pub fn Grid.border(self, side: Side) -> List<Edge> {
+  x = if side == :east { @width - 1 } else { 0 }
+  y = if side == :south { @height - 1 } else { 0 }
+  List.filled_by(
+    @length(side),
+    i => (if side is :east | :west { Cell(x, i) } else { Cell(i, y) }).edge(side),
+  )
+}
+
+fn Grid.border_corners(self, side: Side) -> List<Corner> {
+  x = if side == :east { @width } else { 0 }
+  y = if side == :south { @height } else { 0 }
+  List.filled_by(@length(side) + 1, i => if side is :east | :west {
+    Corner(x, i)
+  } else {
+    Corner(i, y)
+  })
+}
+
+fn Grid.length(self, side: Side) -> Size {
+  if side is :east | :west { @height } else { @width }
 }

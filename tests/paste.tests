@@ -101,3 +101,24 @@ test "a paste that's refused at its last edge or corner changes nothing" {
 
 expect "{Conflict.edge(Cell(2, 0).edge(:west))}"
   == "the grids disagree on the west edge of cell (2, 0)"
+
+test "a patch with no width or no height still has each place settled only once" {
+  (width, height) = (each(0..3), each(0..3))
+  var grid = numbered(3, 3), edges = 0, corners = 0
+  grid.paste(
+    numbered(width, height, series: 2),
+    Cell(1, 1),
+    seam => {
+      edges += 1
+      seam.incoming
+    },
+    seam => {
+      corners += 1
+      seam.incoming
+    },
+  )
+
+  is_flat = width == 0 or height == 0
+  expect edges == if is_flat { width + height } else { 2 * (width + height) }
+  expect corners == if is_flat { edges + 1 } else { edges }
+}
