@@ -12,16 +12,68 @@ pub fn Grid.paste<C: Owned + Copy, E: EdgeValue + Equal, K: Owned + Copy + Equal
   edge_rule: fn(Disagreement<Edge, E>) -> E fails F,
   corner_rule: fn(Disagreement<Corner, K>) -> K fails F,
 ) fails OutOfBounds | F {
+  spec fits = 0 <= at.x
+    and at.x + patch.width <= old @width
+    and 0 <= at.y
+    and at.y + patch.height <= old @height
+
+  claim if not fits { fails } else if F is nothing { succeeds }
+  claim if fails { identical(self, old self) }
+  claim @width == old @width and @height == old @height
+  claim if succeeds {
+    every cell: Cell { @is_pasted_cell(old self, patch, at, cell) }
+  }
+
+  claim if succeeds {
+    every edge: Edge {
+      patch.has_rim_edge(at, edge) or @is_pasted_edge(old self, patch, at, edge)
+    }
+  }
+
+  claim if succeeds {
+    every corner: Corner {
+      patch.has_rim_corner(at, corner) or @is_pasted_corner(old self, patch, at, corner)
+    }
+  }
+
   if not @has_room(at, patch.width, patch.height) { fail @out_of_bounds() }
 
   // A rule may fail, so the whole seam is settled before anything is written.
   seam = @settle(patch, at, patch.rim_edges(at), patch.rim_corners(at), edge_rule, corner_rule)
+  prove every edge: Edge {
+    if seam.has_edge(edge, Cell(0, 0)) { patch.has_rim_edge(at, edge) }
+  }
+
+  prove every corner: Corner {
+    if seam.has_corner(corner, Cell(0, 0)) { patch.has_rim_corner(at, corner) }
+  }
+
   @overwrite(patch, at)
+  spec overwritten = self
   @stitch(seam, Cell(0, 0))
+  prove every cell: Cell { @is_pasted_cell(old self, patch, at, cell) } by {
+    prove overwritten.is_pasted_cell(old self, patch, at, cell)
+  }
+
+  prove every edge: Edge {
+    patch.has_rim_edge(at, edge) or @is_pasted_edge(old self, patch, at, edge)
+  } by {
+    prove overwritten.is_pasted_edge(old self, patch, at, edge)
+    prove seam.has_edge(edge, Cell(0, 0)) or overwritten.same_edge(self, edge)
+  }
+
+  prove every corner: Corner {
+    patch.has_rim_corner(at, corner) or @is_pasted_corner(old self, patch, at, corner)
+  } by {
+    prove overwritten.is_pasted_corner(old self, patch, at, corner)
+    prove seam.has_corner(corner, Cell(0, 0)) or overwritten.same_corner(self, corner)
+  }
 }
 
 // The edges around this grid when it's placed at `at`, each once and looking in.
 fn Grid.rim_edges(self, at: Cell) -> List<Edge> {
+  claim every edge in result { @has_rim_edge(at, edge) }
+
   var edges = @border(:north) + @border(:west)
 
   // With no height or no width, two sides are the same line.
@@ -32,14 +84,114 @@ fn Grid.rim_edges(self, at: Cell) -> List<Edge> {
 
 // The corners around this grid when it's placed at `at`, each once.
 fn Grid.rim_corners(self, at: Cell) -> List<Corner> {
+  claim every corner in result { @has_rim_corner(at, corner) }
+
   var corners = Set<Corner>()
-  for side in Side.all { corners.extend(@border_corners(side)) }
+  for side in Side.all {
+    invariant every corner in corners { @has_rim_corner(Cell(0, 0), corner) }
+
+    corners.extend(@border_corners(side))
+  }
+
   corners.map(corner => corner.shifted(at.x, at.y))
 }
 
 fn Grid.overwrite(edit self, patch: Grid<C, E, K>, at: Cell) {
+  require @has_room(at, patch.width, patch.height)
+  claim @width == old @width and @height == old @height
+  claim every cell: Cell { @is_pasted_cell(old self, patch, at, cell) } by {
+    prove @cell_values.is_overwritten_at(
+      old @cell_values,
+      patch.cell_values,
+      at.x,
+      at.y,
+      cell.x,
+      cell.y,
+    )
+  }
+
+  claim every edge: Edge { @is_pasted_edge(old self, patch, at, edge) } by {
+    spec x = edge.cell.x + max(edge.side.dx, 0)
+    spec y = edge.cell.y + max(edge.side.dy, 0)
+    prove @has_edge(edge)
+    prove @eastward.is_overwritten_at(old @eastward, patch.eastward, at.x, at.y, x, y)
+    prove @southward.is_overwritten_at(old @southward, patch.southward, at.x, at.y, x, y)
+  }
+
+  claim every corner: Corner { @is_pasted_corner(old self, patch, at, corner) } by {
+    prove @corner_values.is_overwritten_at(
+      old @corner_values,
+      patch.corner_values,
+      at.x,
+      at.y,
+      corner.x,
+      corner.y,
+    )
+  }
+
   @cell_values.overwrite(patch.cell_values, at.x, at.y)
   @eastward.overwrite(patch.eastward, at.x, at.y)
   @southward.overwrite(patch.southward, at.x, at.y)
   @corner_values.overwrite(patch.corner_values, at.x, at.y)
+}
+
+// These three say that a position has the patch's value if the patch covers it, and otherwise the
+// value that it had before.
+
+pub spec fn Grid.is_pasted_cell(
+  self,
+  before: Grid<C, E, K>,
+  patch: Grid<C, E, K>,
+  at: Cell,
+  cell: Cell,
+) -> Bool {
+  if not @has_cell(cell) or not @has_room(at, patch.width, patch.height) { return true }
+  local = Cell(cell.x - at.x, cell.y - at.y)
+  identical(@cell(cell), if patch.has_cell(local) { patch.cell(local) } else { before.cell(cell) })
+}
+
+pub spec fn Grid.is_pasted_edge(
+  self,
+  before: Grid<C, E, K>,
+  patch: Grid<C, E, K>,
+  at: Cell,
+  edge: Edge,
+) -> Bool {
+  if not @has_edge(edge) or not @has_room(at, patch.width, patch.height) { return true }
+  local = Cell(edge.cell.x - at.x, edge.cell.y - at.y).edge(edge.side)
+  identical(@edge(edge), if patch.has_edge(local) { patch.edge(local) } else { before.edge(edge) })
+}
+
+pub spec fn Grid.is_pasted_corner(
+  self,
+  before: Grid<C, E, K>,
+  patch: Grid<C, E, K>,
+  at: Cell,
+  corner: Corner,
+) -> Bool {
+  if not @has_corner(corner) or not @has_room(at, patch.width, patch.height) { return true }
+  local = Corner(corner.x - at.x, corner.y - at.y)
+  identical(
+    @corner(corner),
+    if patch.has_corner(local) { patch.corner(local) } else { before.corner(corner) },
+  )
+}
+
+// These two say whether a position is on this grid's rim, when it's placed at `at`.
+
+pub spec fn Grid.has_rim_edge(self, at: Cell, edge: Edge) -> Bool {
+  is_on_rim(
+    2 * (edge.cell.x - at.x) + 1 + edge.side.dx,
+    2 * (edge.cell.y - at.y) + 1 + edge.side.dy,
+    2 * @width,
+    2 * @height,
+  )
+}
+
+pub spec fn Grid.has_rim_corner(self, at: Cell, corner: Corner) -> Bool {
+  is_on_rim(corner.x - at.x, corner.y - at.y, @width, @height)
+}
+
+spec fn is_on_rim(x: Int, y: Int, width: Int, height: Int) -> Bool {
+  0 <= x <= width and 0 <= y <= height and not (0 < x < width and 0 < y < height)
 }

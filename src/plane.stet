@@ -50,41 +50,26 @@ pub fn Plane.set(edit self, x: Int, y: Int, take value: T) {
 pub fn Plane.overwrite<T: Owned + Copy>(edit self, source: Plane<T>, left: Int, top: Int) {
   require 0 <= left <= @width - source.width, 0 <= top <= @height - source.height
   claim @width == old @width and @height == old @height
-  claim every x in 0..@width, y in 0..@height {
-    identical(
-      @at(x, y),
-      if source.has(x - left, y - top) {
-        source.at(x - left, y - top)
-      } else {
-        (old self).at(x, y)
-      },
-    )
-  }
+  claim every x: Int, y: Int { @is_overwritten_at(old self, source, left, top, x, y) }
 
   for row in 0..source.height {
     invariant @width == old @width and @height == old @height
-    invariant every x in 0..@width, y in 0..@height {
-      identical(
-        @at(x, y),
-        if source.has(x - left, y - top) and y - top < row {
-          source.at(x - left, y - top)
-        } else {
-          (old self).at(x, y)
-        },
-      )
+    invariant every x: Int, y: Int {
+      if y - top < row {
+        @is_overwritten_at(old self, source, left, top, x, y)
+      } else {
+        @agrees_at(old self, x, y)
+      }
     }
 
     for column in 0..source.width {
       invariant @width == old @width and @height == old @height
-      invariant every x in 0..@width, y in 0..@height {
-        identical(
-          @at(x, y),
-          if source.has(x - left, y - top) and (y - top, x - left) < (row, column) {
-            source.at(x - left, y - top)
-          } else {
-            (old self).at(x, y)
-          },
-        )
+      invariant every x: Int, y: Int {
+        if y - top < row or (y - top == row and x - left < column) {
+          @is_overwritten_at(old self, source, left, top, x, y)
+        } else {
+          @agrees_at(old self, x, y)
+        }
       }
 
       @set(left + column, top + row, source.at(column, row))
@@ -92,8 +77,28 @@ pub fn Plane.overwrite<T: Owned + Copy>(edit self, source: Plane<T>, left: Int, 
   }
 }
 
+pub spec fn Plane.is_overwritten_at(
+  self,
+  before: Plane<T>,
+  source: Plane<T>,
+  left: Int,
+  top: Int,
+  x: Int,
+  y: Int,
+) -> Bool {
+  if 0 <= x < @width
+      and 0 <= y < @height
+      and 0 <= x - left < source.width
+      and 0 <= y - top < source.height {
+    identical(@at(x, y), source.at(x - left, y - top))
+  } else {
+    @agrees_at(before, x, y)
+  }
+}
+
 pub spec fn Plane.agrees_at(self, other: Plane<T>, x: Int, y: Int) -> Bool {
-  not @has(x, y) or (other.has(x, y) and identical(@at(x, y), other.at(x, y)))
+  not (0 <= x < @width and 0 <= y < @height)
+    or (other.has(x, y) and identical(@at(x, y), other.at(x, y)))
 }
 
 // A plane is nothing but its size and its values.

@@ -58,13 +58,29 @@ fn Grid.settle<C: Owned + Copy, E: EdgeValue + Equal, K: Owned + Copy + Equal, F
   edge_rule: fn(Disagreement<Edge, E>) -> E fails F,
   corner_rule: fn(Disagreement<Corner, K>) -> K fails F,
 ) -> Seam<E, K> fails F {
+  claim if succeeds {
+    result.edges.size == edges.size and result.corners.size == corners.size
+  }
+
+  claim if succeeds {
+    every i, edge in edges { result.edges[i].0 == edge }
+  }
+
+  claim if succeeds {
+    every i, corner in corners { result.corners[i].0 == corner }
+  }
+
   var seam = Seam<E, K> { edges: [], corners: [] }
-  for edge in edges {
+  for done, edge in edges {
+    invariant seam.edges.size == done and every i in 0..done { seam.edges[i].0 == edges[i] }
+
     offered = incoming.edge_at(edge.shifted(-at.x, -at.y))
     seam.edges.push((edge, settled(edge, @edge_at(edge), offered, edge_rule)))
   }
 
-  for corner in corners {
+  for done, corner in corners {
+    invariant seam.corners.size == done and every i in 0..done { seam.corners[i].0 == corners[i] }
+
     offered = incoming.corner_at(corner.shifted(-at.x, -at.y))
     seam.corners.push((corner, settled(corner, @corner_at(corner), offered, corner_rule)))
   }
@@ -83,9 +99,45 @@ fn settled<Position: Plain, Value: Owned + Equal, F>(
 
 // Writes a seam into a grid in which the existing grid's north-west cell is at `origin`.
 fn Grid.stitch(edit self, seam: Seam<E, K>, origin: Cell) {
-  for (edge, value) in seam.edges { @put_edge(edge.shifted(origin.x, origin.y), value) }
+  claim @width == old @width and @height == old @height
+  claim identical(@cell_values, old @cell_values)
+  claim every edge: Edge {
+    seam.has_edge(edge, origin) or (old self).same_edge(self, edge)
+  }
+
+  claim every corner: Corner {
+    seam.has_corner(corner, origin) or (old self).same_corner(self, corner)
+  }
+
+  for (edge, value) in seam.edges {
+    invariant every other: Edge {
+      seam.has_edge(other, origin) or (old self).same_edge(self, other)
+    }
+
+    @put_edge(edge.shifted(origin.x, origin.y), value)
+  }
+
   for (corner, value) in seam.corners {
+    invariant every other: Corner {
+      seam.has_corner(other, origin) or (old self).same_corner(self, other)
+    }
+
     @corner_values.set(corner.x + origin.x, corner.y + origin.y, value)
+  }
+}
+
+spec fn Seam.has_edge(self, edge: Edge, origin: Cell) -> Bool {
+  any entry in @edges { is_same_edge(entry.0, origin, edge) }
+}
+
+spec fn is_same_edge(a: Edge, origin: Cell, b: Edge) -> Bool {
+  2 * (a.cell.x + origin.x) + a.side.dx == 2 * b.cell.x + b.side.dx
+    and 2 * (a.cell.y + origin.y) + a.side.dy == 2 * b.cell.y + b.side.dy
+}
+
+spec fn Seam.has_corner(self, corner: Corner, origin: Cell) -> Bool {
+  any entry in @corners {
+    entry.0.x + origin.x == corner.x and entry.0.y + origin.y == corner.y
   }
 }
 
