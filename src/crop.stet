@@ -8,7 +8,17 @@ pub fn Grid.cropped(self, at: Cell, width: Size, height: Size) -> Grid<C, E, K> 
   claim succeeds
     == (0 <= at.x and at.x + width <= @width and 0 <= at.y and at.y + height <= @height)
   claim if succeeds { result.width == width and result.height == height }
-  claim if succeeds { @shows(result, at) }
+  claim if succeeds {
+    every cell: Cell { @shows_cell(result, at, cell) }
+  }
+
+  claim if succeeds {
+    every edge: Edge { @shows_edge(result, at, edge) }
+  }
+
+  claim if succeeds {
+    every corner: Corner { @shows_corner(result, at, corner) }
+  }
 
   proof edge_value_laws<E>()
   if not @has_room(at, width, height) { fail @out_of_bounds() }
@@ -25,24 +35,22 @@ fn Grid.has_room(self, at: Cell, width: Size, height: Size) -> Bool {
   0 <= at.x <= @width - width and 0 <= at.y <= @height - height
 }
 
-// Whether all of `piece` is found in this grid, with its north-west cell at `at`.
-pub spec fn Grid.shows(self, piece: Grid<C, E, K>, at: Cell) -> Bool {
-  (every cell: Cell {
-    if piece.has_cell(cell) {
-      identical(piece.cell(cell), @cell(Cell(at.x + cell.x, at.y + cell.y)))
-    }
-  })
-    and (every edge: Edge {
-      if piece.has_edge(edge) {
-        identical(
-          piece.edge(edge),
-          @edge(Cell(at.x + edge.cell.x, at.y + edge.cell.y).edge(edge.side)),
-        )
-      }
-    })
-    and (every corner: Corner {
-      if piece.has_corner(corner) {
-        identical(piece.corner(corner), @corner(Corner(at.x + corner.x, at.y + corner.y)))
-      }
-    })
+// These three say that what `piece` has at a position is also found in this grid, where the piece's
+// north-west cell is at `at`.
+
+pub spec fn Grid.shows_cell(self, piece: Grid<C, E, K>, at: Cell, cell: Cell) -> Bool {
+  not piece.has_cell(cell) or identical(piece.cell(cell), @cell(Cell(at.x + cell.x, at.y + cell.y)))
+}
+
+pub spec fn Grid.shows_edge(self, piece: Grid<C, E, K>, at: Cell, edge: Edge) -> Bool {
+  not piece.has_edge(edge)
+    or identical(
+      piece.edge(edge),
+      @edge(Cell(at.x + edge.cell.x, at.y + edge.cell.y).edge(edge.side)),
+    )
+}
+
+pub spec fn Grid.shows_corner(self, piece: Grid<C, E, K>, at: Cell, corner: Corner) -> Bool {
+  not piece.has_corner(corner)
+    or identical(piece.corner(corner), @corner(Corner(at.x + corner.x, at.y + corner.y)))
 }

@@ -21,6 +21,25 @@ pub fn Grid.joined<C: Owned + Copy, E: EdgeValue + Equal, K: Owned + Copy + Equa
   edge_rule: fn(Disagreement<Edge, E>) -> E fails F,
   corner_rule: fn(Disagreement<Corner, K>) -> K fails F,
 ) -> Grid<C, E, K> fails LengthMismatch | F {
+  spec is_across = side is :east | :west
+  spec fits = if is_across { @height == other.height } else { @width == other.width }
+  spec self_at =
+    Cell(if side is :west { other.width } else { 0 }, if side is :north { other.height } else { 0 })
+  spec other_at =
+    Cell(if side is :east { @width } else { 0 }, if side is :south { @height } else { 0 })
+
+  claim if not fits { fails } else if F is nothing { succeeds }
+  claim if succeeds {
+    result.width == @width + if is_across { other.width } else { 0 }
+  }
+
+  claim if succeeds {
+    result.height == @height + if is_across { 0 } else { other.height }
+  }
+
+  claim if succeeds { result.shows_up_to_seam(self, self_at, side) }
+  claim if succeeds { result.shows_up_to_seam(other, other_at, side.opposite()) }
+
   if @length(side) != other.length(side) {
     fail LengthMismatch { existing: @length(side), incoming: other.length(side) }
   }
@@ -34,12 +53,32 @@ pub fn Grid.joined<C: Owned + Copy, E: EdgeValue + Equal, K: Owned + Copy + Equa
     other.followed_by(self, side.opposite())
   }
 
+  prove both.shows_up_to_seam(self, ours, side)
+  prove both.shows_up_to_seam(other, @attachment(side), side.opposite())
+  spec unstitched = both
   both.stitch(seam, ours)
+  proof stitching_leaves_the_rest(unstitched, both, seam, ours, self, ours, side)
+  proof stitching_leaves_the_rest(
+    unstitched,
+    both,
+    seam,
+    ours,
+    other,
+    @attachment(side),
+    side.opposite(),
+  )
   both
 }
 
 // Puts `other` to the east or the south. The line that they share has this grid's values.
 fn Grid.followed_by(self, other: Grid<C, E, K>, side: Side) -> Grid<C, E, K> {
+  require side is :east | :south, @length(side) == other.length(side)
+  claim result.width == @attachment(side).x + other.width
+  claim result.height == @attachment(side).y + other.height
+  claim result.shows_up_to_seam(self, Cell(0, 0), side)
+  claim result.shows_up_to_seam(other, @attachment(side), side.opposite())
+
+  proof edge_value_laws<E>()
   at = @attachment(side)
   Grid.filled_by(
     at.x + other.width,
@@ -65,5 +104,92 @@ fn Grid.attachment(self, side: Side) -> Cell {
     :east => Cell(@width, 0)
     :south => Cell(0, @height)
     :north | :west => Cell(0, 0)
+  }
+}
+
+// Whether all of `piece` is found in this grid, apart from the edges and corners along one side.
+pub spec fn Grid.shows_up_to_seam(self, piece: Grid<C, E, K>, at: Cell, side: Side) -> Bool {
+  0 <= at.x <= @width - piece.width
+    and 0 <= at.y <= @height - piece.height
+    and (every cell: Cell { @shows_cell(piece, at, cell) })
+    and (every edge: Edge {
+      piece.has_edge_on(side, Cell(0, 0), edge) or @shows_edge(piece, at, edge)
+    })
+    and (every corner: Corner {
+      piece.has_corner_on(side, Cell(0, 0), corner) or @shows_corner(piece, at, corner)
+    })
+}
+
+// These two say whether a position is in line with one side of this grid, when it's placed at `at`.
+
+spec fn Grid.has_edge_on(self, side: Side, at: Cell, edge: Edge) -> Bool {
+  is_on_side(
+    side,
+    2 * (edge.cell.x - at.x) + 1 + edge.side.dx,
+    2 * (edge.cell.y - at.y) + 1 + edge.side.dy,
+    2 * @width,
+    2 * @height,
+  )
+}
+
+spec fn Grid.has_corner_on(self, side: Side, at: Cell, corner: Corner) -> Bool {
+  is_on_side(side, corner.x - at.x, corner.y - at.y, @width, @height)
+}
+
+spec fn is_on_side(side: Side, x: Int, y: Int, width: Int, height: Int) -> Bool {
+  match side {
+    :north => y == 0
+    :east => x == width
+    :south => y == height
+    :west => x == 0
+  }
+}
+
+proof fn stitching_leaves_the_rest<C: Owned + Copy, E: EdgeValue, K: Owned + Copy>(
+  before: Grid<C, E, K>,
+  after: Grid<C, E, K>,
+  seam: Seam<E, K>,
+  origin: Cell,
+  piece: Grid<C, E, K>,
+  at: Cell,
+  side: Side,
+) {
+  require before.shows_up_to_seam(piece, at, side)
+  require after.width == before.width,
+    after.height == before.height,
+    identical(after.cell_values, before.cell_values)
+  require every edge: Edge { seam.has_edge(edge, origin) or before.same_edge(after, edge) }
+  require every corner: Corner {
+    seam.has_corner(corner, origin) or before.same_corner(after, corner)
+  }
+
+  require every edge: Edge {
+    if seam.has_edge(edge, origin) { piece.has_edge_on(side, at, edge) }
+  }
+
+  require every corner: Corner {
+    if seam.has_corner(corner, origin) { piece.has_corner_on(side, at, corner) }
+  }
+
+  claim after.shows_up_to_seam(piece, at, side)
+
+  prove every cell: Cell { after.shows_cell(piece, at, cell) } by {
+    prove before.shows_cell(piece, at, cell)
+  }
+
+  prove every edge: Edge {
+    piece.has_edge_on(side, Cell(0, 0), edge) or after.shows_edge(piece, at, edge)
+  } by {
+    prove before.shows_edge(piece, at, edge)
+    prove not seam.has_edge(edge.shifted(at.x, at.y), origin)
+    prove before.same_edge(after, edge.shifted(at.x, at.y))
+  }
+
+  prove every corner: Corner {
+    piece.has_corner_on(side, Cell(0, 0), corner) or after.shows_corner(piece, at, corner)
+  } by {
+    prove before.shows_corner(piece, at, corner)
+    prove not seam.has_corner(corner.shifted(at.x, at.y), origin)
+    prove before.same_corner(after, corner.shifted(at.x, at.y))
   }
 }
