@@ -9,6 +9,7 @@ import ./src/plane { Plane, same_values_same_plane }
 part src/positions
 part src/edge_values
 part src/grid
+part src/listing
 part src/crop
 part src/transform
 part src/seam

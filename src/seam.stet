@@ -140,27 +140,3 @@ spec fn Seam.has_corner(self, corner: Corner, origin: Cell) -> Bool {
     entry.0.x + origin.x == corner.x and entry.0.y + origin.y == corner.y
   }
 }
-
-// The edges along one side of the grid, looking out, from west to east or from north to south.
-pub fn Grid.border(self, side: Side) -> List<Edge> {
-  x = if side == :east { @width - 1 } else { 0 }
-  y = if side == :south { @height - 1 } else { 0 }
-  List.filled_by(
-    @length(side),
-    i => (if side is :east | :west { Cell(x, i) } else { Cell(i, y) }).edge(side),
-  )
-}
-
-fn Grid.border_corners(self, side: Side) -> List<Corner> {
-  x = if side == :east { @width } else { 0 }
-  y = if side == :south { @height } else { 0 }
-  List.filled_by(@length(side) + 1, i => if side is :east | :west {
-    Corner(x, i)
-  } else {
-    Corner(i, y)
-  })
-}
-
-fn Grid.length(self, side: Side) -> Size {
-  if side is :east | :west { @height } else { @width }
-}

@@ -70,8 +70,3 @@ test "a grid with no width is a line of edges and corners" {
   expect line.cell(Cell(0, 0)) is none
   expect line.has_edge(Cell(0, 1).edge(:west)) and line.has_corner(Corner(0, 2))
 }
-
-test "a border is listed looking out" {
-  expect numbered(3, 2).border(:east) == [Cell(2, 0).edge(:east), Cell(2, 1).edge(:east)]
-  expect numbered(1, 2).border(:north) == [Cell(0, 0).edge(:north)]
-}

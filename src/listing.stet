@@ -1,0 +1,61 @@
+// Listing a grid's positions.
+
+part of wallgrid
+
+// Every cell, row by row.
+pub fn Grid.cells(self) -> List<Cell> { row_by_row(@width, @height, (x, y) => Cell(x, y)) }
+
+// Every edge once, looking east and then looking south, as `filled_by` names them. Along the west
+// and north borders, an edge's cell is outside the grid.
+pub fn Grid.edges(self) -> List<Edge> {
+  row_by_row(@width + 1, @height, (x, y) => Cell(x - 1, y).edge(:east))
+    + row_by_row(@width, @height + 1, (x, y) => Cell(x, y - 1).edge(:south))
+}
+
+// Every corner, row by row.
+pub fn Grid.corners(self) -> List<Corner> {
+  row_by_row(@width + 1, @height + 1, (x, y) => Corner(x, y))
+}
+
+// The cells whose values pass a test, ready to pass to `outline`.
+pub fn Grid.region<C: Owned + Copy, E: EdgeValue, K: Owned + Copy, F>(
+  self,
+  matches: fn(C) -> Bool fails F,
+) -> Set<Cell> fails F {
+  var region = Set<Cell>()
+  for y in 0..@height {
+    for x in 0..@width {
+      if matches(@cell_values.at(x, y)) { region.add(Cell(x, y)) }
+    }
+  }
+
+  region
+}
+
+// The edges along one side of the grid, looking out, from west to east or from north to south.
+pub fn Grid.border(self, side: Side) -> List<Edge> {
+  x = if side == :east { @width - 1 } else { 0 }
+  y = if side == :south { @height - 1 } else { 0 }
+  List.filled_by(
+    @length(side),
+    i => (if side is :east | :west { Cell(x, i) } else { Cell(i, y) }).edge(side),
+  )
+}
+
+fn Grid.border_corners(self, side: Side) -> List<Corner> {
+  x = if side == :east { @width } else { 0 }
+  y = if side == :south { @height } else { 0 }
+  List.filled_by(@length(side) + 1, i => if side is :east | :west {
+    Corner(x, i)
+  } else {
+    Corner(i, y)
+  })
+}
+
+fn Grid.length(self, side: Side) -> Size {
+  if side is :east | :west { @height } else { @width }
+}
+
+fn row_by_row<T>(width: Size, height: Size, position: fn(Int, Int) -> T) -> List<T> {
+  List.filled_by(width * height, i => position(i % width, i / width))
+}
