@@ -13,12 +13,18 @@ pub trait EdgeValue: Owned + Copy {
   mirrored(self) -> Self uses nothing { self }
 
   // A grid relies on these laws to give back what it was given. They're proved for each type,
-  // and only a generic type needs to say anything here, as Optional does below.
+  // and only a generic type needs to say anything here, as Optional does below. They only cover
+  // calls that return, so a type may negate an Int although that could overflow.
   spec keeps_laws(self) -> Bool {
     claim result
-    claim identical(@reversed().reversed(), self)
-    claim identical(@mirrored().mirrored(), self)
-    claim identical(@mirrored().reversed(), @reversed().mirrored())
+    claim if @reversed() returns other and other.reversed() returns back { identical(back, self) }
+    claim if @mirrored() returns image and image.mirrored() returns back { identical(back, self) }
+    claim if @mirrored() returns image
+        and image.reversed() returns one
+        and @reversed() returns other
+        and other.mirrored() returns two {
+      identical(one, two)
+    }
 
     true
   }

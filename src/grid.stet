@@ -14,10 +14,11 @@ pub type Grid<C: Owned + Copy, E: EdgeValue, K: Owned + Copy> {
   southward: Plane<E>,
   corner_values: Plane<K>,
 }
-  claim @cell_values.width == @width and @cell_values.height == @height
-  claim @eastward.width == @width + 1 and @eastward.height == @height
-  claim @southward.width == @width and @southward.height == @height + 1
-  claim @corner_values.width == @width + 1 and @corner_values.height == @height + 1
+  // As claims, these would make every importer prove the whole package again for its own types.
+  where cell_values.width == width and cell_values.height == height,
+    eastward.width == width + 1 and eastward.height == height,
+    southward.width == width and southward.height == height + 1,
+    corner_values.width == width + 1 and corner_values.height == height + 1
 
 Grid is Equal
 

@@ -80,7 +80,7 @@ fn Grid.followed_by(self, other: Grid<C, E, K>, side: Side) -> Grid<C, E, K> {
 
   proof edge_value_laws<E>()
   at = @attachment(side)
-  Grid.filled_by(
+  both = Grid.filled_by(
     at.x + other.width,
     at.y + other.height,
     cell => {
@@ -96,6 +96,55 @@ fn Grid.followed_by(self, other: Grid<C, E, K>, side: Side) -> Grid<C, E, K> {
       other.corner_at(corner.shifted(-at.x, -at.y))
     },
   )
+
+  prove every cell: Cell { both.shows_cell(other, at, cell) } by {
+    spec moved = cell.shifted(at.x, at.y)
+    prove if other.has_cell(cell) { both.has_cell(moved) and not @has_cell(moved) }
+    prove if other.has_cell(cell) { moved.shifted(-at.x, -at.y) == cell }
+    prove if other.has_cell(cell) {
+      identical(both.cell_at(moved), other.cell_at(moved.shifted(-at.x, -at.y)))
+    }
+
+    prove if other.has_cell(cell) { identical(both.cell_at(moved), other.cell_at(cell)) }
+  }
+
+  prove every edge: Edge {
+    other.has_edge_on(side.opposite(), Cell(0, 0), edge) or both.shows_edge(other, at, edge)
+  } by {
+    spec moved = edge.shifted(at.x, at.y)
+    spec is_new = other.has_edge(edge) and not other.has_edge_on(side.opposite(), Cell(0, 0), edge)
+    prove if is_new { both.has_edge(moved) and not @has_edge(moved) }
+    prove if is_new {
+      both.has_edge(moved.opposite()) and not @has_edge(moved.opposite())
+    }
+
+    prove if is_new and edge.side is :east | :south {
+      identical(both.edge(moved), other.edge(edge))
+    }
+
+    prove if is_new and edge.side is :west | :north {
+      identical(both.edge(moved.opposite()), other.edge(edge.opposite()))
+    }
+
+    prove if is_new { identical(both.edge_at(moved), other.edge_at(edge)) }
+  }
+
+  prove every corner: Corner {
+    other.has_corner_on(side.opposite(), Cell(0, 0), corner) or both.shows_corner(other, at, corner)
+  } by {
+    spec moved = corner.shifted(at.x, at.y)
+    spec is_new =
+      other.has_corner(corner) and not other.has_corner_on(side.opposite(), Cell(0, 0), corner)
+    prove if is_new { both.has_corner(moved) and not @has_corner(moved) }
+    prove if is_new { moved.shifted(-at.x, -at.y) == corner }
+    prove if is_new {
+      identical(both.corner_at(moved), other.corner_at(moved.shifted(-at.x, -at.y)))
+    }
+
+    prove if is_new { identical(both.corner_at(moved), other.corner_at(corner)) }
+  }
+
+  both
 }
 
 // Where the north-west cell of a grid that's attached to this side ends up in the joined grid.

@@ -1,7 +1,7 @@
 // A rectangle of values, stored row by row. A grid has one for each kind of thing that it holds.
 
 pub type Plane<T: Owned> { pub readonly width: Size, pub readonly height: Size, items: List<T> }
-  claim @items.size == @width * @height
+  where items.size == width * height
 
 Plane is Equal
 

@@ -44,3 +44,13 @@ test "an optional passes both calls on to its value" {
   expect door.reversed() == Hinge.right and door.mirrored() == Hinge.right
   expect no_door.reversed() is none and no_door.mirrored() is none
 }
+
+data Traffic { leaving: Int }
+
+Traffic is EdgeValue {
+  fn reversed(self) -> Traffic { Traffic { leaving: -@leaving } }
+}
+
+test "a type that only says how it's reversed looks the same in a mirror" {
+  expect Traffic { leaving: 3 }.mirrored().leaving == 3 and is_lawful(Traffic { leaving: 3 })
+}
