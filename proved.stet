@@ -1,6 +1,7 @@
 // Laws that span several calls. This file is only here for its proofs, and users can't import it.
 import ./wallgrid {
-  Cell, Corner, Edge, EdgeValue, Grid, Transform, edge_value_laws, same_values_same_grid,
+  Cell, Corner, Edge, EdgeValue, Grid, Transform, edge_value_laws, refuse_corner, refuse_edge,
+  same_values_same_grid,
 }
 
 // Each cell of a grid has all of its edges and corners, and no edge dangles.
@@ -50,6 +51,29 @@ pub proof fn transforms_keep_alignment<C: Owned + Copy, E: EdgeValue, K: Owned +
   claim after.opposite().cell == grid.cell_after(transform, edge.opposite().cell)
   claim (after.start(), after.end())
     == if transform.is_mirroring() { (end, start) } else { (start, end) }
+}
+
+// Each transform is the one that its name says.
+pub proof fn cells_go_where_expected<C: Owned + Copy, E: EdgeValue, K: Owned + Copy>(
+  grid: Grid<C, E, K>,
+  transform: Transform,
+  cell: Cell,
+) {
+  require grid.has_cell(cell)
+
+  spec after = grid.cell_after(transform, cell)
+  spec from_east = grid.width - 1 - cell.x
+  spec from_south = grid.height - 1 - cell.y
+
+  claim match transform {
+    :rotate_clockwise => after.x == from_south and after.y == cell.x
+    :rotate_half => after.x == from_east and after.y == from_south
+    :rotate_counterclockwise => after.x == cell.y and after.y == from_east
+    :mirror_left_right => after.x == from_east and after.y == cell.y
+    :mirror_top_bottom => after.x == cell.x and after.y == from_south
+    :mirror_diagonal => after.x == cell.y and after.y == cell.x
+    :mirror_antidiagonal => after.x == from_south and after.y == from_east
+  }
 }
 
 pub fn there_and_back<C: Owned + Copy, E: EdgeValue, K: Owned + Copy>(
@@ -136,4 +160,15 @@ pub fn turn_four_times<C: Owned + Copy, E: EdgeValue, K: Owned + Copy>(
   proof same_values_same_grid(grid, four)
 
   four
+}
+
+// This has `paste` proved with rules that really fail.
+pub fn paste_or_refuse<C: Owned + Copy, E: EdgeValue + Equal, K: Owned + Copy + Equal>(
+  edit grid: Grid<C, E, K>,
+  patch: Grid<C, E, K>,
+  at: Cell,
+) {
+  claim if fails { identical(grid, old grid) }
+
+  grid.paste(patch, at, refuse_edge, refuse_corner)
 }
