@@ -93,18 +93,6 @@ pub fn there_and_back<C: Owned + Copy, E: EdgeValue, K: Owned + Copy>(
     }
   }
 
-  prove every edge: Edge { grid.same_edge(twice, edge) } by {
-    prove if grid.has_edge(edge) {
-      once.edge_after(back, grid.edge_after(transform, edge)) == edge
-    }
-  }
-
-  prove every corner: Corner { grid.same_corner(twice, corner) } by {
-    prove if grid.has_corner(corner) {
-      once.corner_after(back, grid.corner_after(transform, corner)) == corner
-    }
-  }
-
   proof same_values_same_grid(grid, twice)
 
   twice

@@ -16,3 +16,4 @@ part src/seam
 part src/paste
 part src/join
 part src/outline
+part src/lemmas

@@ -30,23 +30,6 @@ pub trait EdgeValue: Owned + Copy {
   }
 }
 
-// Makes the laws known for all values at once.
-internal proof fn edge_value_laws<E: EdgeValue>() {
-  claim every value: E { identical(value.reversed().reversed(), value) } by {
-    prove value.keeps_laws()
-  }
-
-  claim every value: E { identical(value.mirrored().mirrored(), value) } by {
-    prove value.keeps_laws()
-  }
-
-  claim every value: E {
-    identical(value.mirrored().reversed(), value.reversed().mirrored())
-  } by {
-    prove value.keeps_laws()
-  }
-}
-
 // A wall that's there or isn't. Numbers aren't edge values, since a cost is the same from both
 // sides and a flow isn't: use Undirected or Flow to say which is meant.
 pub Bool is EdgeValue {

@@ -53,8 +53,6 @@ pub fn Grid.joined<C: Owned + Copy, E: EdgeValue + Equal, K: Owned + Copy + Equa
     other.followed_by(self, side.opposite())
   }
 
-  prove both.shows_up_to_seam(self, ours, side)
-  prove both.shows_up_to_seam(other, @attachment(side), side.opposite())
   spec unstitched = both
   both.stitch(seam, ours)
   proof stitching_leaves_the_rest(unstitched, both, seam, ours, self, ours, side)
@@ -191,54 +189,5 @@ spec fn is_on_side(side: Side, x: Int, y: Int, width: Int, height: Int) -> Bool 
     :east => x == width
     :south => y == height
     :west => x == 0
-  }
-}
-
-proof fn stitching_leaves_the_rest<C: Owned + Copy, E: EdgeValue, K: Owned + Copy>(
-  before: Grid<C, E, K>,
-  after: Grid<C, E, K>,
-  seam: Seam<E, K>,
-  origin: Cell,
-  piece: Grid<C, E, K>,
-  at: Cell,
-  side: Side,
-) {
-  require before.shows_up_to_seam(piece, at, side)
-  require after.width == before.width,
-    after.height == before.height,
-    identical(after.cell_values, before.cell_values)
-  require every edge: Edge { seam.has_edge(edge, origin) or before.same_edge(after, edge) }
-  require every corner: Corner {
-    seam.has_corner(corner, origin) or before.same_corner(after, corner)
-  }
-
-  require every edge: Edge {
-    if seam.has_edge(edge, origin) { piece.has_edge_on(side, at, edge) }
-  }
-
-  require every corner: Corner {
-    if seam.has_corner(corner, origin) { piece.has_corner_on(side, at, corner) }
-  }
-
-  claim after.shows_up_to_seam(piece, at, side)
-
-  prove every cell: Cell { after.shows_cell(piece, at, cell) } by {
-    prove before.shows_cell(piece, at, cell)
-  }
-
-  prove every edge: Edge {
-    piece.has_edge_on(side, Cell(0, 0), edge) or after.shows_edge(piece, at, edge)
-  } by {
-    prove before.shows_edge(piece, at, edge)
-    prove not seam.has_edge(edge.shifted(at.x, at.y), origin)
-    prove before.same_edge(after, edge.shifted(at.x, at.y))
-  }
-
-  prove every corner: Corner {
-    piece.has_corner_on(side, Cell(0, 0), corner) or after.shows_corner(piece, at, corner)
-  } by {
-    prove before.shows_corner(piece, at, corner)
-    prove not seam.has_corner(corner.shifted(at.x, at.y), origin)
-    prove before.same_corner(after, corner.shifted(at.x, at.y))
   }
 }

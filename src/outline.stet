@@ -13,8 +13,6 @@ pub fn outline(region: Set<Cell>) -> List<Edge> {
       edges.has(edge) == (is_on_outline(region, edge) and not _rest.has(edge.cell))
     }
 
-    invariant has_no_repeats(edges)
-
     spec before = edges
     for done, side in Side.all {
       invariant every edge: Edge {
@@ -22,8 +20,6 @@ pub fn outline(region: Set<Cell>) -> List<Edge> {
           == (before.has(edge)
             or (is_on_outline(region, edge) and edge.cell == cell and Int(edge.side) < done))
       }
-
-      invariant has_no_repeats(edges)
 
       if neighbor_in(region, cell, side) is none { edges.push(cell.edge(side)) }
     }

@@ -40,34 +40,8 @@ pub fn Grid.paste<C: Owned + Copy, E: EdgeValue + Equal, K: Owned + Copy + Equal
 
   // A rule may fail, so the whole seam is settled before anything is written.
   seam = @settle(patch, at, patch.rim_edges(at), patch.rim_corners(at), edge_rule, corner_rule)
-  prove every edge: Edge {
-    if seam.has_edge(edge, Cell(0, 0)) { patch.has_rim_edge(at, edge) }
-  }
-
-  prove every corner: Corner {
-    if seam.has_corner(corner, Cell(0, 0)) { patch.has_rim_corner(at, corner) }
-  }
-
   @overwrite(patch, at)
-  spec overwritten = self
   @stitch(seam, Cell(0, 0))
-  prove every cell: Cell { @is_pasted_cell(old self, patch, at, cell) } by {
-    prove overwritten.is_pasted_cell(old self, patch, at, cell)
-  }
-
-  prove every edge: Edge {
-    patch.has_rim_edge(at, edge) or @is_pasted_edge(old self, patch, at, edge)
-  } by {
-    prove overwritten.is_pasted_edge(old self, patch, at, edge)
-    prove seam.has_edge(edge, Cell(0, 0)) or overwritten.same_edge(self, edge)
-  }
-
-  prove every corner: Corner {
-    patch.has_rim_corner(at, corner) or @is_pasted_corner(old self, patch, at, corner)
-  } by {
-    prove overwritten.is_pasted_corner(old self, patch, at, corner)
-    prove seam.has_corner(corner, Cell(0, 0)) or overwritten.same_corner(self, corner)
-  }
 }
 
 // The edges around this grid when it's placed at `at`, each once and looking in.
@@ -113,7 +87,6 @@ fn Grid.overwrite(edit self, patch: Grid<C, E, K>, at: Cell) {
   claim every edge: Edge { @is_pasted_edge(old self, patch, at, edge) } by {
     spec x = edge.cell.x + max(edge.side.dx, 0)
     spec y = edge.cell.y + max(edge.side.dy, 0)
-    prove @has_edge(edge)
     prove @eastward.is_overwritten_at(old @eastward, patch.eastward, at.x, at.y, x, y)
     prove @southward.is_overwritten_at(old @southward, patch.southward, at.x, at.y, x, y)
   }
@@ -179,6 +152,7 @@ pub spec fn Grid.is_pasted_corner(
 
 // These two say whether a position is on this grid's rim, when it's placed at `at`.
 
+// An edge is placed by its midpoint, in half cells.
 pub spec fn Grid.has_rim_edge(self, at: Cell, edge: Edge) -> Bool {
   is_on_rim(
     2 * (edge.cell.x - at.x) + 1 + edge.side.dx,

@@ -53,17 +53,7 @@ pub fn Plane.overwrite<T: Owned + Copy>(edit self, source: Plane<T>, left: Int, 
   claim every x: Int, y: Int { @is_overwritten_at(old self, source, left, top, x, y) }
 
   for row in 0..source.height {
-    invariant @width == old @width and @height == old @height
-    invariant every x: Int, y: Int {
-      if y - top < row {
-        @is_overwritten_at(old self, source, left, top, x, y)
-      } else {
-        @agrees_at(old self, x, y)
-      }
-    }
-
     for column in 0..source.width {
-      invariant @width == old @width and @height == old @height
       invariant every x: Int, y: Int {
         if y - top < row or (y - top == row and x - left < column) {
           @is_overwritten_at(old self, source, left, top, x, y)

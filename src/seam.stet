@@ -71,16 +71,12 @@ fn Grid.settle<C: Owned + Copy, E: EdgeValue + Equal, K: Owned + Copy + Equal, F
   }
 
   var seam = Seam<E, K> { edges: [], corners: [] }
-  for done, edge in edges {
-    invariant seam.edges.size == done and every i in 0..done { seam.edges[i].0 == edges[i] }
-
+  for edge in edges {
     offered = incoming.edge_at(edge.shifted(-at.x, -at.y))
     seam.edges.push((edge, settled(edge, @edge_at(edge), offered, edge_rule)))
   }
 
-  for done, corner in corners {
-    invariant seam.corners.size == done and every i in 0..done { seam.corners[i].0 == corners[i] }
-
+  for corner in corners {
     offered = incoming.corner_at(corner.shifted(-at.x, -at.y))
     seam.corners.push((corner, settled(corner, @corner_at(corner), offered, corner_rule)))
   }
@@ -123,20 +119,5 @@ fn Grid.stitch(edit self, seam: Seam<E, K>, origin: Cell) {
     }
 
     @corner_values.set(corner.x + origin.x, corner.y + origin.y, value)
-  }
-}
-
-spec fn Seam.has_edge(self, edge: Edge, origin: Cell) -> Bool {
-  any entry in @edges { is_same_edge(entry.0, origin, edge) }
-}
-
-spec fn is_same_edge(a: Edge, origin: Cell, b: Edge) -> Bool {
-  2 * (a.cell.x + origin.x) + a.side.dx == 2 * b.cell.x + b.side.dx
-    and 2 * (a.cell.y + origin.y) + a.side.dy == 2 * b.cell.y + b.side.dy
-}
-
-spec fn Seam.has_corner(self, corner: Corner, origin: Cell) -> Bool {
-  any entry in @corners {
-    entry.0.x + origin.x == corner.x and entry.0.y + origin.y == corner.y
   }
 }
