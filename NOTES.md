@@ -12,3 +12,13 @@
 4. Four quarter turns, or two identical mirrorings, restore everything.
 5. Where two grids disagree along a seam, I decide what stays. A paste that's refused changes nothing.
 6. A region's outline has exactly the edges with the region on one side only, each of them once.
+
+## Other rules
+- A grid may have no width or no height. It's then a line of edges and corners, and can be cropped out, pasted and joined like any other.
+- An edge on the border can be read and set from the cell just outside the grid too.
+- A transform moves the values on cells and corners, but doesn't change them. A caller turns one that has a direction by `Side.transformed`.
+- Joining on the north or west moves the existing cells, since a grid starts at (0, 0). A rule is still told positions in the existing grid.
+- Values on a seam are compared with `==`, and the existing one stays if they're equal. So a NaN always disagrees, and 0.0 agrees with -0.0.
+- Rules are asked about all of a seam's edges before its corners, and the first failure ends the call.
+- A hole that reaches the outside, or another hole, only through a corner shares a loop with it.
+- Numbers aren't edge values by themselves, since a cost is the same from both sides and a flow isn't.

@@ -1,2 +1,87 @@
 # wallgrid
-A grid of square cells that stores separate types on its cells, edges and corners, and keeps all three aligned through cropping, rotation, mirroring and pasting.
+A Stet package for floor plans, mazes and flow simulations. It's a grid of square cells that stores one type on its cells, another on its edges and a third on its corners, and keeps all three aligned through cropping, rotation, mirroring, pasting and joining.
+
+Add it to your project with `stet add PATH/TO/THIS/FOLDER acme/wallgrid`, using any scope that you like in place of `acme`.
+
+```stet
+import acme/wallgrid { Cell, Grid, Passage, keep_existing, outline, refuse_edge }
+
+fn main() {
+  // Two cells by one, with a name on each cell, a Passage on each edge and a Bool on each corner.
+  var wing = Grid.filled(2, 1, "hall", Passage.wall, false)
+  wing.set_cell(Cell(0, 0), "vault")
+  wing.set_edge(Cell(0, 0).edge(:east), :exit_only)
+  Console.print("{wing.edge(Cell(1, 0).edge(:west)) == :entry_only}")  // true: it's the same door
+
+  // Join it to its mirror image. Edges on the seam have to agree, and corners keep the wing's value.
+  plan = wing.joined(wing.transformed(:mirror_left_right), :east, refuse_edge, keep_existing)
+  Console.print("{plan.edge(Cell(3, 0).edge(:west)) == :exit_only}")  // true: it still leads out
+
+  halls = plan.region(name => name == "hall")
+  Console.print("{outline(halls).size}")  // 6
+}
+```
+
+demo/main.stet is a longer program, which draws its plans as text.
+
+## Positions
+`Cell(0, 0)` is the north-west cell, x grows to the east and y to the south. `cell.edge(:north)` and `cell.corner(:south_east)` name a cell's edges and corners. An `Edge` is always seen from one cell, looking out, and `edge.opposite()` is the same edge from the other cell. It runs clockwise around its cell, from the corner `start()` to the corner `end()`.
+
+| Call | What it does |
+|-|-|
+| `Grid.filled(width, height, cell, edge, corner)` | Makes a grid. `edge` is what's seen looking east or south. `filled_by` takes three functions of the position instead. |
+| `cell(at)`, `edge(at)`, `corner(at)` | Return a value, or none outside the grid. A cell's or a corner's can be edited in place, and an edge's is a copy. |
+| `set_cell`, `set_edge`, `set_corner` | Replace a value, or fail with `OutOfBounds`. |
+| `cells()`, `edges()`, `corners()`, `border(side)` | List positions, each once. |
+| `cropped(at, width, height)` | Copies a rectangle with its rim, or fails with `OutOfBounds`. |
+| `transformed(how)` | Makes a turned copy: `:rotate_clockwise`, `:rotate_half`, `:rotate_counterclockwise`, `:mirror_left_right`, `:mirror_top_bottom`, `:mirror_diagonal` or `:mirror_antidiagonal`. |
+| `cell_after(how, at)`, `edge_after`, `corner_after` | Say where a position ends up in that copy. |
+| `paste(patch, at, edge_rule, corner_rule)` | Overwrites a rectangle in place. The patch's whole rim is the seam. It fails with `OutOfBounds` if the patch overhangs. |
+| `joined(other, side, edge_rule, corner_rule)` | Makes a larger grid. The shared line is the seam. It fails with `LengthMismatch` unless the two sides are equally long. |
+| `region(matches)` | Returns the `Set<Cell>` whose values match. |
+| `outline(region)` | Lists the edges around any set of cells, as seen from inside. It needs no grid. |
+| `outline_loops(region)` | Puts those edges in closed loops, clockwise around the outside and counterclockwise around holes. |
+
+Reading or setting a value takes constant time. The other calls take time in proportion to the grid that they make or list, the patch or the region.
+
+## Edge values
+`Bool` (a wall), `Passage` (a wall, an opening or a one-way door), `Flow` (an F64), `Undirected<T>` (a cost, a material or anything else with no direction) and optionals of them are ready to use. For a type of your own, say how it looks from the other side:
+
+```stet
+import acme/wallgrid { EdgeValue }
+
+data Door { opens_outward: Bool, has_hinge_on_left: Bool }
+
+Door is EdgeValue {
+  fn reversed(self) -> Door {
+    Door { opens_outward: not @opens_outward, has_hinge_on_left: not @has_hinge_on_left }
+  }
+
+  // Leave this out unless the value has a left and a right.
+  fn mirrored(self) -> Door { Door { ..self, has_hinge_on_left: not @has_hinge_on_left } }
+}
+```
+
+`reversed` and `mirrored` each have to undo themselves, and their order mustn't matter. Your program's proofs check that for your type.
+
+## Seams
+A rule is only called where the two grids differ. It gets a `Disagreement { at, existing, incoming }`, and returns the value that stays. Edges are seen from the existing grid, looking toward the incoming one, so a rule means the same on every side.
+
+Pass `keep_existing`, `use_incoming`, `refuse_edge` or `refuse_corner` (which fail with a `Conflict` that says where), or a closure such as `seam => seam.existing or seam.incoming`. If a rule fails, so does the call, and the grid is unchanged.
+
+## What's proved
+These hold for any size and any types, for calls that return.
+- Neighboring cells see the same edge, reversed for the opposite side.
+- Setting a cell, an edge or a corner stores that value and changes nothing else. It fails only outside the grid.
+- A transform takes each cell where its name says, and each edge and corner goes along with its cells. An edge looks the same from its cell afterward, apart from `mirrored`.
+- Four quarter turns, two identical mirrorings, or a transform and its inverse restore everything.
+- A crop has exactly the values of its rectangle, and fails only if that doesn't fit.
+- Away from the seam, a paste has the patch's values inside and the old ones outside, and a join has both grids' values in their places. A paste that fails changes nothing.
+- `outline` has exactly the edges with the region on one side only, each once.
+
+## What's only tested
+- When the rules are called, and what ends up on a seam. Pastes and joins of small grids, at every offset and on every side, are compared with a plain drawing (tests/drawing.tests).
+- `outline_loops`, on every region of a 4 by 3 board and on generated ones.
+- `region`, the lists of positions, edits in place, and that the ready-made edge values reverse as their names say.
+
+Indexes, arithmetic and the sizes of a grid's parts are checked at run time where they aren't proved. So a negative size panics, and so does a position that would overflow an Int, as in `Cell(Int.max_value(), 0).neighbor(:east)`.
