@@ -1,0 +1,108 @@
+// The rules of a seam that `paste` and `joined` have in common.
+import wallgrid {
+  Cell, Conflict, Corner, Disagreement, Edge, EdgeValue, Flow, Grid, Side, refuse_corner,
+  refuse_edge,
+}
+import ./samples { Sample, numbered }
+
+type Call = paste | join(Side)
+
+fn each_call() -> Call { each(:paste, :join(each(Side.all))) }
+
+// Makes two grids of the same size meet, along one side or around the whole rim.
+fn meet<C: Owned + Copy, E: EdgeValue + Equal, K: Owned + Copy + Equal, F>(
+  call: Call,
+  take existing: Grid<C, E, K>,
+  incoming: Grid<C, E, K>,
+  edge_rule: fn(Disagreement<Edge, E>) -> E fails F,
+  corner_rule: fn(Disagreement<Corner, K>) -> K fails F,
+) -> Grid<C, E, K> {
+  match call {
+    :paste => {
+      existing.paste(incoming, Cell(0, 0), edge_rule, corner_rule)
+      existing
+    }
+    :join(side) => existing.joined(incoming, side, edge_rule, corner_rule)
+  }
+}
+
+type Question = edge | corner
+type Refused {}
+
+// Two closures can't edit one list, so the rules go through a port, which records their calls.
+port Referee {
+  allows(question: Question) -> Bool
+}
+
+// Refuses once it has allowed this many.
+type Impatient { patience: Int }
+
+Impatient is Referee {
+  fn allows(edit self, _question: Question) -> Bool {
+    @patience -= 1
+    @patience >= 0
+  }
+}
+
+fn meet_with_referee(call: Call) -> Sample {
+  meet(
+    call,
+    numbered(3, 3),
+    numbered(3, 3, series: 2),
+    seam => if Referee.allows(:edge) { seam.incoming } else { fail Refused {} },
+    seam => if Referee.allows(:corner) { seam.incoming } else { fail Refused {} },
+  )
+}
+
+test "rules are asked about all the edges before any corner, until one of them fails" {
+  call = each_call()
+  (edges, corners) = if call == :paste { (12, 12) } else { (3, 4) }
+  all = List.filled(edges, Question.edge) + List.filled(corners, Question.corner)
+  patience = each(0..=all.size)
+  with Referee = Impatient { patience } {
+    if patience < all.size {
+      expect meet_with_referee(call) fails Refused {}
+    } else {
+      expect meet_with_referee(call) succeeds
+    }
+
+    expect Referee.allows.calls.map(each => each.args.question) == all.first_items(patience + 1)
+  }
+}
+
+test "where both an edge and a corner are refused, the conflict is the edge's" {
+  expect meet(
+    each_call(),
+    numbered(2, 2),
+    numbered(2, 2, series: 2),
+    refuse_edge,
+    refuse_corner,
+  ) fails Conflict.edge(_)
+}
+
+type Field = Grid<Int, Flow, F64>
+
+// One cell, whose edges and corners all have this value.
+fn field(value: F64) -> Field { Grid.filled(1, 1, 0, Flow { outward: value }, value) }
+
+// How many edges and corners have exactly these bits, which `==` can't tell.
+fn count_bits(grid: Field, value: F64) -> (Int, Int) {
+  (
+    grid.edges().count(edge => grid.edge(edge)?.outward.bits() == value.bits()),
+    grid.corners().count(corner => grid.corner(corner)?.bits() == value.bits()),
+  )
+}
+
+test "0.0 agrees with -0.0, and the existing one stays" {
+  zero = each(0.0, -0.0)
+  met = meet(each_call(), field(zero), field(-zero), refuse_edge, refuse_corner)
+  expect count_bits(met, zero) == (4, 4)
+}
+
+test "a NaN disagrees even with itself" {
+  call = each_call()
+  met = meet(call, field(0.0 / 0.0), field(0.0 / 0.0), _ => Flow { outward: 1.0 }, _ => 1.0)
+  (edges, corners) = if call == :paste { (4, 4) } else { (1, 2) }
+  expect met.edges().count(edge => met.edge(edge)?.outward.abs() == 1.0) == edges
+  expect met.corners().count(corner => met.corner(corner) == 1.0) == corners
+}
