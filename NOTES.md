@@ -3,6 +3,7 @@
 ## Open questions about the spec
 - **Does "a square grid" mean square cells, or equal sides?** It's taken to mean square cells, so a grid may be any rectangle. Cropping and joining would be of little use otherwise.
 - **Is the grid's own border part of a paste's seam?** It's taken to be. The seam is the whole rim of the pasted grid, so a patch can't knock out an outer wall without the caller being asked.
+- **From which side does a rule see a patch with no width or no height?** Such a patch is a line, with the existing grid on both sides. It's taken to be seen looking east or south, as in `filled`, so an `:exit_only` that the rule returns leads east or south.
 - **Do cells that only touch at a corner share an outline?** They're taken not to, and each gets a loop of its own.
 
 ## Rules that must always hold

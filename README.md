@@ -65,7 +65,7 @@ Door is EdgeValue {
 `reversed` and `mirrored` each have to undo themselves, and their order mustn't matter. Your program's proofs check that for your type.
 
 ## Seams
-A rule is only called where the two grids differ. It gets a `Disagreement { at, existing, incoming }`, and returns the value that stays. Edges are seen from the existing grid, looking toward the incoming one, so a rule means the same on every side.
+A rule is only called where the two grids differ. It gets a `Disagreement { at, existing, incoming }`, and returns the value that stays. Edges are seen from the existing grid, looking toward the incoming one, so a rule means the same on every side. A patch with no width or no height has no inside to look into, so its edges are seen looking east or south, as `filled` sees them.
 
 Pass `keep_existing`, `use_incoming`, `refuse_edge` or `refuse_corner` (which fail with a `Conflict` that says where), or a closure such as `seam => seam.existing or seam.incoming`. If a rule fails, so does the call, and the grid is unchanged.
 

@@ -4,7 +4,8 @@ part of wallgrid
 
 // Copies `patch` into this grid, with its north-west cell at `at`. Everything inside the patch's
 // rim is overwritten. The rim is the seam: a rule is called once for each edge or corner there on
-// which the grids differ, and returns what stays. If the call fails, nothing has changed.
+// which the grids differ, and returns what stays. It sees an edge looking into the patch, or east
+// or south if the patch has no width or no height. If the call fails, nothing has changed.
 pub fn Grid.paste<C: Owned + Copy, E: EdgeValue + Equal, K: Owned + Copy + Equal, F>(
   edit self,
   patch: Grid<C, E, K>,
@@ -50,7 +51,7 @@ fn Grid.rim_edges(self, at: Cell) -> List<Edge> {
 
   var edges = @border(:north) + @border(:west)
 
-  // With no height or no width, two sides are the same line.
+  // With no height or no width, two sides are the same line, which is seen looking south or east.
   if @height > 0 { edges += @border(:south) }
   if @width > 0 { edges += @border(:east) }
   edges.map(edge => edge.opposite().shifted(at.x, at.y))

@@ -1,6 +1,6 @@
 import wallgrid {
-  Cell, Conflict, Corner, Edge, Flow, Grid, OutOfBounds, Passage, keep_existing, refuse_corner,
-  refuse_edge, use_incoming,
+  Cell, Conflict, Corner, Edge, Flow, Grid, OutOfBounds, Passage, Side, keep_existing,
+  refuse_corner, refuse_edge, use_incoming,
 }
 import ./drawing { draw, slide }
 import ./samples { numbered }
@@ -121,4 +121,25 @@ test "a patch with no width or no height still has each place settled only once"
   is_flat = width == 0 or height == 0
   expect edges == if is_flat { width + height } else { 2 * (width + height) }
   expect corners == if is_flat { edges + 1 } else { edges }
+}
+
+test "a rule looks east across a patch with no width, and south across one with no height" {
+  (line, at, side) = each(
+    (numbered(0, 2, series: 2), Cell(each(0..=3), 1), Side.east),
+    (numbered(2, 0, series: 2), Cell(1, each(0..=3)), Side.south),
+  )
+  var grid = numbered(3, 3), sides = List<Side>()
+  grid.paste(line, at, seam => {
+    sides.push(seam.at.side)
+    seam.incoming
+  }, use_incoming)
+
+  expect sides == [side, side]
+}
+
+test "a one-way door that a rule puts on a line leads east or south" {
+  var plan = Grid.filled(2, 2, "floor", Passage.open, false)
+  plan.paste(Grid.filled(0, 1, "", Passage.wall, false), Cell(1, 0), _ => :exit_only, refuse_corner)
+  plan.paste(Grid.filled(1, 0, "", Passage.wall, false), Cell(0, 1), _ => :exit_only, refuse_corner)
+  expect Side.all.filter(side => plan.edge(Cell(0, 0).edge(side)) == :exit_only) == [:east, :south]
 }
