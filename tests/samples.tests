@@ -1,4 +1,5 @@
 // Grids in which every value is different, so that one in the wrong place is always noticed.
+import random
 import wallgrid { EdgeValue, Grid }
 
 // It points both across its edge and along it, so each way of turning it looks different.
@@ -32,5 +33,17 @@ pub fn numbered(width: Size, height: Size, series: Int = 1) -> Sample {
       points_right: edge.cell.y % 2 == 0,
     },
     corner => "{series}: {corner.x}, {corner.y}",
+  )
+}
+
+// Its edges and corners have few values, so two of these agree at some places and not at others.
+pub fn speckled(width: Size, height: Size, seed: u64) -> Sample {
+  var cells = random.new(seed), edges = random.new(seed +% 1), corners = random.new(seed +% 2)
+  Grid.filled_by(
+    width,
+    height,
+    _ => cells.below(1_000_000),
+    _ => Arrow { id: 1, points_out: edges.below(2) == 0, points_right: edges.below(2) == 0 },
+    _ => if corners.below(2) == 0 { "a" } else { "b" },
   )
 }

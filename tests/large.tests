@@ -1,0 +1,91 @@
+// Grids far larger than the other tests draw, with seams that only partly agree.
+import wallgrid { Cell, Corner, Disagreement, Edge, Side, Transform }
+import ./drawing { Drawing, draw, slide }
+import ./samples { Arrow, speckled }
+
+// These two rules leave a mark wherever they're asked, and treat the two grids differently.
+
+fn mark_edge(seam: Disagreement<Edge, Arrow>) -> Arrow { Arrow { ..seam.incoming, id: 2 } }
+
+fn mark_corner(seam: Disagreement<Corner, Text>) -> Text { seam.existing + seam.incoming }
+
+// Lays one drawing on another, and settles the incoming one's rim as those rules would.
+fn settled(existing: Drawing, incoming: Drawing) -> Drawing {
+  points = incoming.keys()
+  first = points.min() else panic("every grid has a corner")
+  last = points.max() else panic("every grid has a corner")
+  var both = copy existing
+  for (x, y), mark in incoming {
+    both[(x, y)] = mark
+    is_on_rim = x == first.0 or x == last.0 or y == first.1 or y == last.1
+    if is_on_rim and existing.get((x, y)) is some(under) and under != mark {
+      both[(x, y)] = match (under, mark) {
+        (:arrow(_, _), :arrow(_, way)) => :arrow(2, way)
+        (:corner(ours), :corner(theirs)) => :corner(ours + theirs)
+        else => panic("a rim has only edges and corners")
+      }
+    }
+  }
+
+  both
+}
+
+fn pastes_as_drawn(width: Size, height: Size, seed: u64) -> Bool {
+  var grid = speckled(width + 3, height + 2, seed)
+  patch = speckled(width, height, seed +% 3)
+  expected = settled(draw(grid), slide(draw(patch), 2, 1))
+  grid.paste(patch, Cell(2, 1), mark_edge, mark_corner)
+  draw(grid) == expected
+}
+
+fn joins_as_drawn(length: Size, depth: Size, side: Side, seed: u64) -> Bool {
+  (grid, other) = if side is :east | :west {
+    (speckled(2, length, seed), speckled(depth, length, seed +% 3))
+  } else {
+    (speckled(length, 2, seed), speckled(length, depth, seed +% 3))
+  }
+
+  expected = match side {
+    :north => settled(slide(draw(grid), 0, depth), draw(other))
+    :east => settled(draw(grid), slide(draw(other), 2, 0))
+    :south => settled(draw(grid), slide(draw(other), 0, 2))
+    :west => settled(slide(draw(grid), depth, 0), draw(other))
+  }
+
+  draw(grid.joined(other, side, mark_edge, mark_corner)) == expected
+}
+
+type Length = Int where 0 <= it <= 24
+
+test "a paste settles its seam as a drawing does" (width: Length, height: Length, seed: u64) {
+  expect pastes_as_drawn(width, height, seed)
+}
+
+test "a join settles its seam as a drawing does" (
+  length: Length,
+  depth: Length,
+  side: Side,
+  seed: u64,
+) {
+  expect joins_as_drawn(length, depth, side, seed)
+}
+
+test "a paste settles all of a long seam" {
+  (width, height) = each((70, 50), (1100, 1), (1, 1100), (1100, 0), (0, 1100))
+  expect pastes_as_drawn(width, height, 1)
+}
+
+test "a join settles all of a long seam" { expect joins_as_drawn(1100, 1, each(Side.all), 1) }
+
+// The proofs say nothing about a call that panics, or that takes too long.
+test "a large grid can be cut up, turned and put back together" {
+  grid = speckled(300, 200, 1)
+  transform = each(Transform.rotate_clockwise, Transform.mirror_antidiagonal)
+  west = grid.cropped(Cell(0, 0), 120, 200)
+  east = grid.cropped(Cell(120, 0), 180, 200)
+  var whole = west.transformed(transform)
+    .joined(east.transformed(transform), Side.east.transformed(transform), mark_edge, mark_corner)
+    .transformed(transform.inverse())
+  whole.paste(east, Cell(120, 0), mark_edge, mark_corner)
+  expect whole == grid
+}
