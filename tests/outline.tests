@@ -1,3 +1,4 @@
+import random
 import wallgrid { Cell, Edge, Side, outline, outline_loops }
 import ./samples { Near }
 
@@ -72,6 +73,10 @@ test "a loop doesn't cross between cells that only touch at a corner" {
   expect areas("##./#.#/###") == [7]
 }
 
+test "two holes that touch at a corner share a loop" {
+  expect areas("####/#.##/##.#/####") == [-2, 16] and areas("####/##.#/#.##/####") == [-2, 16]
+}
+
 test "every region of a 4 by 3 board is traced correctly" {
   for bits in 0..1 << 12 {
     var region = Set<Cell>()
@@ -91,4 +96,39 @@ test "cells at opposite ends of Int's range aren't neighbors" {
   (low, high) = (Int.min_value(), Int.max_value())
   region = Set.of([Cell(low, low), Cell(high, low), Cell(high, high), Cell(high - 1, high)])
   expect outline_loops(region).map(edges => edges.size) == [4, 4, 6]
+}
+
+test "a comb with 20,200 edges is traced in one loop" {
+  var region = Set<Cell>()
+  for x in 0..199 {
+    for y in 0..if x % 2 == 0 { 100 } else { 1 } { region.add(Cell(x, y)) }
+  }
+
+  expect is_traced_correctly(region)
+  expect outline_loops(region).map(edges => edges.size) == [20_200]
+}
+
+test "a checkerboard has a loop for each of its 5,000 cells" {
+  var region = Set<Cell>()
+  for x in 0..100 {
+    for y in (x % 2)..100 by 2 { region.add(Cell(x, y)) }
+  }
+
+  expect is_traced_correctly(region) and outline_loops(region).size == 5000
+}
+
+type Percent = Int where 0 <= it <= 100
+
+test "a large ragged region's loops enclose exactly its cells" (density: Percent, seed: u64) {
+  var rng = random.new(seed), cells = List<Cell>()
+  for x in -15..15 {
+    for y in -15..15 {
+      if rng.below(100) < density { cells.push(Cell(x, y)) }
+    }
+  }
+
+  rng.shuffle(edit cells)
+  region = Set.of(cells)
+  expect is_traced_correctly(region)
+  expect outline_loops(region).sum(edges => area(edges)) == region.size
 }
