@@ -1,7 +1,7 @@
 // Laws that span several calls. This file is only here for its proofs, and users can't import it.
 import ./wallgrid {
-  Cell, Corner, Edge, EdgeValue, Grid, Transform, edge_value_laws, refuse_corner, refuse_edge,
-  same_values_same_grid,
+  Cell, Corner, Edge, EdgeValue, Grid, Side, Transform, edge_value_laws, outline, outline_loops,
+  refuse_corner, refuse_edge, same_values_same_grid,
 }
 
 // Each cell of a grid has all of its edges and corners, and no edge dangles.
@@ -159,4 +159,27 @@ pub fn paste_or_refuse<C: Owned + Copy, E: EdgeValue + Equal, K: Owned + Copy + 
   claim if fails { identical(grid, old grid) }
 
   grid.paste(patch, at, refuse_edge, refuse_corner)
+}
+
+// The edge between two cells is listed, from one side, exactly if one of them is in the region.
+pub proof fn outlines_separate_inside_from_outside(
+  region: Set<Cell>,
+  cell: Cell,
+  side: Side,
+  neighbor: Cell,
+) {
+  require neighbor.x == cell.x + side.dx, neighbor.y == cell.y + side.dy
+
+  spec is_listed = outline(region).has(cell.edge(side))
+  spec is_listed_back = outline(region).has(neighbor.edge(side.opposite()))
+
+  claim (is_listed or is_listed_back) == (region.has(cell) != region.has(neighbor))
+  claim not (is_listed and is_listed_back)
+}
+
+// A pen that follows a loop never has to be lifted, and comes back to where it began.
+pub proof fn loops_have_no_gaps(region: Set<Cell>, index: Size, at: Size) {
+  claim if outline_loops(region).get(index) is some(edges) and at < edges.size {
+    edges[at].end() == edges[if at + 1 < edges.size { at + 1 } else { 0 }].start()
+  }
 }

@@ -43,25 +43,82 @@ pub spec fn is_on_outline(region: Set<Cell>, edge: Edge) -> Bool {
 // starts. A loop keeps the region on its right, so it runs clockwise around the outside and
 // counterclockwise around a hole. It never crosses between cells that only touch at a corner.
 pub fn outline_loops(region: Set<Cell>) -> List<List<Edge>> {
+  claim every edge: Edge { flattened(result).has(edge) == is_on_outline(region, edge) }
+  claim has_no_repeats(flattened(result))
+  claim every edges in result { is_closed_loop(region, edges) }
+  claim terminates
+
   edges = outline(region)
   var untraced = Set.of(edges), loops = List<List<Edge>>()
-  for first in edges {
+  for done, first in edges {
+    invariant every i in 0..done { not untraced.has(edges[i]) }
+    invariant is_shared_out(region, flattened(loops), untraced)
+    invariant every earlier in loops { is_closed_loop(region, earlier) }
+
+    // What's left is whole loops, so a walk through it can only stop where it began.
+    invariant every from: Edge, to: Edge {
+      if untraced.has(from) and leads_to(region, from, to) { untraced.has(to) }
+    }
+
     var traced = List<Edge>(), edge = first
     while untraced.swap_remove(edge) {
+      invariant every i in 0..done { not untraced.has(edges[i]) }
+      invariant is_shared_out(region, flattened(loops) + traced, untraced)
+      invariant is_path(region, traced)
+      invariant if traced.is_empty() {
+        edge == first
+      } else {
+        traced[0] == first
+          and not untraced.has(first)
+          and not untraced.has(traced[traced.size - 1])
+          and leads_to(region, traced[traced.size - 1], edge)
+          and (edge == first or untraced.has(edge))
+      }
+
+      invariant every from: Edge, to: Edge {
+        if untraced.has(from) and leads_to(region, from, to) {
+          untraced.has(to) or (to == first and not traced.is_empty())
+        }
+      }
+
       decreases untraced.size
 
+      proof loops_never_merge(region)
       traced.push(edge)
       edge = next_on_outline(region, edge)
     }
 
+    proof loops_never_merge(region)
     if not traced.is_empty() { loops.push(traced) }
   }
 
   loops
 }
 
+pub spec fn flattened(loops: [List<Edge>]) -> [Edge] { loops.flat_map(edges => edges) }
+
+pub spec fn is_closed_loop(region: Set<Cell>, edges: [Edge]) -> Bool {
+  edges.size > 0 and is_path(region, edges) and leads_to(region, edges[edges.size - 1], edges[0])
+}
+
+pub spec fn is_path(region: Set<Cell>, edges: [Edge]) -> Bool {
+  every i in 1..edges.size { leads_to(region, edges[i - 1], edges[i]) }
+}
+
+// Whether both edges are on the outline, and `to` starts where `from` ends. It may only belong to
+// another cell if the region carries on straight ahead, and not just through that corner.
+pub spec fn leads_to(region: Set<Cell>, from: Edge, to: Edge) -> Bool {
+  is_on_outline(region, from)
+    and is_on_outline(region, to)
+    and 2 * from.cell.x + from.side.dx - from.side.dy == 2 * to.cell.x + to.side.dx + to.side.dy
+    and 2 * from.cell.y + from.side.dy + from.side.dx == 2 * to.cell.y + to.side.dy - to.side.dx
+    and (to.cell == from.cell or not is_on_outline(region, from.cell.edge(from.side.clockwise())))
+}
+
 // Turns right if the region ends ahead, left if it bulges out, and otherwise goes straight on.
 fn next_on_outline(region: Set<Cell>, edge: Edge) -> Edge {
+  claim if is_on_outline(region, edge) { leads_to(region, edge, result) }
+
   heading = edge.side.clockwise()
   ahead = neighbor_in(region, edge.cell, heading) else return edge.cell.edge(heading)
   bulge = neighbor_in(region, ahead, edge.side) else return ahead.edge(edge.side)
