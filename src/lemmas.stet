@@ -76,6 +76,26 @@ spec fn Seam.has_corner(self, corner: Corner, origin: Cell) -> Bool {
   }
 }
 
+spec fn Seam.has_distinct_edges(self) -> Bool {
+  every i in 0..@edges.size, j in 0..i { not is_same_edge(@edges[i].0, Cell(0, 0), @edges[j].0) }
+}
+
+spec fn Seam.has_distinct_corners(self) -> Bool {
+  every i in 0..@corners.size, j in 0..i { @corners[i].0 != @corners[j].0 }
+}
+
+spec fn Grid.has_edge_values(self, entries: [(Edge, E)], origin: Cell) -> Bool {
+  every (edge, value) in entries {
+    identical(@shifted_edge(edge, origin.x, origin.y), some(value))
+  }
+}
+
+spec fn Grid.has_corner_values(self, entries: [(Corner, K)], origin: Cell) -> Bool {
+  every (corner, value) in entries {
+    identical(@shifted_corner(corner, origin.x, origin.y), some(value))
+  }
+}
+
 proof fn stitching_leaves_the_rest<C: Owned + Copy, E: EdgeValue, K: Owned + Copy>(
   before: Grid<C, E, K>,
   after: Grid<C, E, K>,

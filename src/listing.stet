@@ -34,22 +34,57 @@ pub fn Grid.region<C: Owned + Copy, E: EdgeValue, K: Owned + Copy, F>(
 
 // The edges along one side of the grid, looking out, from west to east or from north to south.
 pub fn Grid.border(self, side: Side) -> List<Edge> {
+  claim every edge: Edge { result.has(edge) == @has_border_edge(side, edge) }
+  claim every i, edge in result {
+    i == if side is :east | :west { edge.cell.y } else { edge.cell.x }
+  }
+
   x = if side == :east { @width - 1 } else { 0 }
   y = if side == :south { @height - 1 } else { 0 }
-  List.filled_by(
+  edges = List.filled_by(
     @length(side),
     i => (if side is :east | :west { Cell(x, i) } else { Cell(i, y) }).edge(side),
   )
+
+  prove every edge: Edge {
+    if @has_border_edge(side, edge) {
+      edges[if side is :east | :west { edge.cell.y } else { edge.cell.x }] == edge
+    }
+  }
+
+  edges
 }
 
 fn Grid.border_corners(self, side: Side) -> List<Corner> {
+  claim every corner: Corner { result.has(corner) == @has_border_corner(side, corner) }
+  claim every i, corner in result {
+    i == if side is :east | :west { corner.y } else { corner.x }
+  }
+
   x = if side == :east { @width } else { 0 }
   y = if side == :south { @height } else { 0 }
-  List.filled_by(@length(side) + 1, i => if side is :east | :west {
+  corners = List.filled_by(@length(side) + 1, i => if side is :east | :west {
     Corner(x, i)
   } else {
     Corner(i, y)
   })
+
+  prove every corner: Corner {
+    if @has_border_corner(side, corner) {
+      corners[if side is :east | :west { corner.y } else { corner.x }] == corner
+    }
+  }
+
+  corners
+}
+
+// Whether the edge is on this side of the grid, looking out.
+pub spec fn Grid.has_border_edge(self, side: Side, edge: Edge) -> Bool {
+  edge.side == side and @has_edge(edge) and @has_edge_on(side, Cell(0, 0), edge)
+}
+
+pub spec fn Grid.has_border_corner(self, side: Side, corner: Corner) -> Bool {
+  @has_corner(corner) and @has_corner_on(side, Cell(0, 0), corner)
 }
 
 fn Grid.length(self, side: Side) -> Size {

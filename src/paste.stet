@@ -37,6 +37,22 @@ pub fn Grid.paste<C: Owned + Copy, E: EdgeValue + Equal, K: Owned + Copy + Equal
     }
   }
 
+  claim if succeeds {
+    every edge: Edge {
+      if patch.is_entered_by(at, edge) {
+        (old self).settles_edge(patch, at, edge, @edge(edge), edge_rule)
+      }
+    }
+  }
+
+  claim if succeeds {
+    every corner: Corner {
+      if patch.has_rim_corner(at, corner) {
+        (old self).settles_corner(patch, at, corner, @corner(corner), corner_rule)
+      }
+    }
+  }
+
   if not @has_room(at, patch.width, patch.height) { fail @out_of_bounds() }
 
   // A rule may fail, so the whole seam is settled before anything is written.
@@ -47,28 +63,60 @@ pub fn Grid.paste<C: Owned + Copy, E: EdgeValue + Equal, K: Owned + Copy + Equal
 
 // The edges around this grid when it's placed at `at`, each once and looking in.
 fn Grid.rim_edges(self, at: Cell) -> List<Edge> {
-  claim every edge in result { @has_rim_edge(at, edge) }
+  claim every edge in result { @is_entered_by(at, edge) }
+  claim every edge: Edge {
+    if @is_entered_by(at, edge) { result.has(edge) }
+  }
+
+  claim has_no_repeats(result)
 
   var edges = @border(:north) + @border(:west)
 
   // With no height or no width, two sides are the same line, which is seen looking south or east.
   if @height > 0 { edges += @border(:south) }
   if @width > 0 { edges += @border(:east) }
-  edges.map(edge => edge.opposite().shifted(at.x, at.y))
+  rim = edges.map(edge => edge.opposite().shifted(at.x, at.y))
+
+  prove every edge: Edge {
+    if @is_entered_by(at, edge) { rim.has(edge) }
+  } by {
+    spec outward = Cell(edge.cell.x - at.x + edge.side.dx, edge.cell.y - at.y + edge.side.dy)
+      .edge(edge.side.opposite())
+    prove @has_border_edge(outward.side, outward)
+    prove edges.has(outward)
+  }
+
+  rim
 }
 
 // The corners around this grid when it's placed at `at`, each once.
 fn Grid.rim_corners(self, at: Cell) -> List<Corner> {
-  claim every corner in result { @has_rim_corner(at, corner) }
+  claim every corner: Corner { result.has(corner) == @has_rim_corner(at, corner) }
+  claim result.all_distinct(corner => corner)
 
   var corners = Set<Corner>()
-  for side in Side.all {
-    invariant every corner in corners { @has_rim_corner(Cell(0, 0), corner) }
+  for done, side in Side.all {
+    invariant every corner: Corner {
+      corners.has(corner)
+        == (@has_corner(corner)
+          and ((done > 0 and corner.y == 0)
+            or (done > 1 and corner.x == @width)
+            or (done > 2 and corner.y == @height)
+            or (done > 3 and corner.x == 0)))
+    }
 
     corners.extend(@border_corners(side))
   }
 
-  corners.map(corner => corner.shifted(at.x, at.y))
+  rim = corners.map(corner => corner.shifted(at.x, at.y))
+
+  prove every corner: Corner {
+    if @has_rim_corner(at, corner) { rim.has(corner) }
+  } by {
+    prove corners.has(Corner(corner.x - at.x, corner.y - at.y))
+  }
+
+  rim
 }
 
 fn Grid.overwrite(edit self, patch: Grid<C, E, K>, at: Cell) {
@@ -165,6 +213,13 @@ pub spec fn Grid.has_rim_edge(self, at: Cell, edge: Edge) -> Bool {
 
 pub spec fn Grid.has_rim_corner(self, at: Cell, corner: Corner) -> Bool {
   is_on_rim(corner.x - at.x, corner.y - at.y, @width, @height)
+}
+
+// Whether the edge is on the rim, and is named from the side that a rule sees it from.
+pub spec fn Grid.is_entered_by(self, at: Cell, edge: Edge) -> Bool {
+  is_inside = 0 <= edge.cell.x - at.x < @width and 0 <= edge.cell.y - at.y < @height
+  is_line = @width == 0 or @height == 0
+  @has_rim_edge(at, edge) and if is_line { edge.side is :east | :south } else { not is_inside }
 }
 
 spec fn is_on_rim(x: Int, y: Int, width: Int, height: Int) -> Bool {

@@ -45,6 +45,58 @@ pub fn refuse_corner<K: Owned>(disagreement: Disagreement<Corner, K>) -> K fails
   fail :corner(disagreement.at)
 }
 
+// Whether `value` is what should stay at one place on a seam: the existing value if the two are
+// equal, and otherwise the rule's answer.
+pub spec fn is_settled<Position: Plain, Value: Owned + Copy + Equal, F>(
+  value: Value?,
+  at: Position,
+  existing: Value?,
+  incoming: Value?,
+  rule: fn(Disagreement<Position, Value>) -> Value fails F,
+) -> Bool {
+  ours = existing else return false
+  theirs = incoming else return false
+  if ours == theirs { return identical(value, existing) }
+  answer = rule(Disagreement { at, existing: ours, incoming: theirs }) catch _ { return false }
+  identical(value, some(answer))
+}
+
+// These two say that of one edge or corner of this grid, if `incoming` is placed at `at`.
+
+pub spec fn Grid.settles_edge<C: Owned + Copy, E: EdgeValue + Equal, K: Owned + Copy, F>(
+  self,
+  incoming: Grid<C, E, K>,
+  at: Cell,
+  edge: Edge,
+  value: E?,
+  rule: fn(Disagreement<Edge, E>) -> E fails F,
+) -> Bool {
+  is_settled(value, edge, @edge(edge), incoming.shifted_edge(edge, -at.x, -at.y), rule)
+}
+
+pub spec fn Grid.settles_corner<C: Owned + Copy, E: EdgeValue, K: Owned + Copy + Equal, F>(
+  self,
+  incoming: Grid<C, E, K>,
+  at: Cell,
+  corner: Corner,
+  value: K?,
+  rule: fn(Disagreement<Corner, K>) -> K fails F,
+) -> Bool {
+  is_settled(value, corner, @corner(corner), incoming.shifted_corner(corner, -at.x, -at.y), rule)
+}
+
+// These two give the value that's dx east and dy south of a position, however far away that is.
+
+pub spec fn Grid.shifted_edge(self, edge: Edge, dx: Int, dy: Int) -> E? {
+  (x, y) = (edge.cell.x + dx, edge.cell.y + dy)
+  if -1 <= x <= @width and -1 <= y <= @height { @edge(Cell(x, y).edge(edge.side)) } else { none }
+}
+
+pub spec fn Grid.shifted_corner(self, corner: Corner, dx: Int, dy: Int) -> K? {
+  (x, y) = (corner.x + dx, corner.y + dy)
+  if 0 <= x <= @width and 0 <= y <= @height { @corner(Corner(x, y)) } else { none }
+}
+
 // The values that are to stay along a seam, by their positions in the existing grid.
 type Seam<E: Owned, K: Owned> { edges: List<(Edge, E)>, corners: List<(Corner, K)> }
 
@@ -70,6 +122,18 @@ fn Grid.settle<C: Owned + Copy, E: EdgeValue + Equal, K: Owned + Copy + Equal, F
     every i, corner in corners { result.corners[i].0 == corner }
   }
 
+  claim if succeeds {
+    every (edge, value) in result.edges {
+      @settles_edge(incoming, at, edge, some(value), edge_rule)
+    }
+  }
+
+  claim if succeeds {
+    every (corner, value) in result.corners {
+      @settles_corner(incoming, at, corner, some(value), corner_rule)
+    }
+  }
+
   var seam = Seam<E, K> { edges: [], corners: [] }
   for edge in edges {
     offered = incoming.edge_at(edge.shifted(-at.x, -at.y))
@@ -77,7 +141,12 @@ fn Grid.settle<C: Owned + Copy, E: EdgeValue + Equal, K: Owned + Copy + Equal, F
   }
 
   for corner in corners {
+    invariant every (place, value) in seam.corners {
+      @settles_corner(incoming, at, place, some(value), corner_rule)
+    }
+
     offered = incoming.corner_at(corner.shifted(-at.x, -at.y))
+    prove identical(incoming.shifted_corner(corner, -at.x, -at.y), some(offered))
     seam.corners.push((corner, settled(corner, @corner_at(corner), offered, corner_rule)))
   }
 
@@ -105,18 +174,35 @@ fn Grid.stitch(edit self, seam: Seam<E, K>, origin: Cell) {
     seam.has_corner(corner, origin) or (old self).same_corner(self, corner)
   }
 
-  for (edge, value) in seam.edges {
+  claim if seam.has_distinct_edges() { @has_edge_values(seam.edges, origin) }
+  claim if seam.has_distinct_corners() { @has_corner_values(seam.corners, origin) }
+
+  proof edge_value_laws<E>()
+  for done, (edge, value) in seam.edges {
     invariant every other: Edge {
       seam.has_edge(other, origin) or (old self).same_edge(self, other)
     }
 
+    invariant if seam.has_distinct_edges() { @has_edge_values(seam.edges[..done], origin) }
+
+    spec before = self
     @put_edge(edge.shifted(origin.x, origin.y), value)
+    prove identical(@shifted_edge(edge, origin.x, origin.y), some(value))
+    prove every other: Edge {
+      is_same_edge(edge, Cell(0, 0), other)
+        or identical(
+          @shifted_edge(other, origin.x, origin.y),
+          before.shifted_edge(other, origin.x, origin.y),
+        )
+    }
   }
 
-  for (corner, value) in seam.corners {
+  for done, (corner, value) in seam.corners {
     invariant every other: Corner {
       seam.has_corner(other, origin) or (old self).same_corner(self, other)
     }
+
+    invariant if seam.has_distinct_corners() { @has_corner_values(seam.corners[..done], origin) }
 
     @corner_values.set(corner.x + origin.x, corner.y + origin.y, value)
   }
