@@ -77,12 +77,12 @@ These hold for any size and any types, for calls that return.
 - Four quarter turns, two identical mirrorings, or a transform and its inverse restore everything.
 - A crop has exactly the values of its rectangle, and fails only if that doesn't fit.
 - Away from the seam, a paste has the patch's values inside and the old ones outside, and a join has both grids' values in their places. A paste that fails changes nothing.
-- At every place on a paste's seam, the existing value stays if the two are equal, and otherwise the rule's answer does.
+- At every place on a paste's or a join's seam, the existing value stays if the two are equal, and otherwise the rule's answer does.
 - `outline` has exactly the edges with the region on one side only, each once.
 - `outline_loops` has those same edges, each once, in loops that are closed: each edge ends where the next one starts, and the last where the first does. No loop crosses between cells that only touch at a corner.
 
 ## What's only tested
-- When the rules are called, and what ends up on a join's seam. Pastes and joins of small grids, at every offset and on every side, are compared with a plain drawing (tests/drawing.tests).
+- When the rules are called. Pastes and joins of small grids, at every offset and on every side, are compared with a plain drawing (tests/drawing.tests).
 - `region`, the lists of positions, edits in place, and that the ready-made edge values reverse as their names say.
 
 Indexes, arithmetic and the sizes of a grid's parts are checked at run time where they aren't proved. So a negative size panics, and so does a position that would overflow an Int, as in `Cell(Int.max_value(), 0).neighbor(:east)`.

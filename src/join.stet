@@ -27,6 +27,7 @@ pub fn Grid.joined<C: Owned + Copy, E: EdgeValue + Equal, K: Owned + Copy + Equa
     Cell(if side is :west { other.width } else { 0 }, if side is :north { other.height } else { 0 })
   spec other_at =
     Cell(if side is :east { @width } else { 0 }, if side is :south { @height } else { 0 })
+  spec beside = Cell(other_at.x - self_at.x, other_at.y - self_at.y)
 
   claim if not fits { fails } else if F is nothing { succeeds }
   claim if succeeds {
@@ -39,6 +40,33 @@ pub fn Grid.joined<C: Owned + Copy, E: EdgeValue + Equal, K: Owned + Copy + Equa
 
   claim if succeeds { result.shows_up_to_seam(self, self_at, side) }
   claim if succeeds { result.shows_up_to_seam(other, other_at, side.opposite()) }
+  claim if succeeds {
+    every edge: Edge {
+      if @has_border_edge(side, edge) {
+        @settles_edge(
+          other,
+          beside,
+          edge,
+          result.shifted_edge(edge, self_at.x, self_at.y),
+          edge_rule,
+        )
+      }
+    }
+  }
+
+  claim if succeeds {
+    every corner: Corner {
+      if @has_border_corner(side, corner) {
+        @settles_corner(
+          other,
+          beside,
+          corner,
+          result.shifted_corner(corner, self_at.x, self_at.y),
+          corner_rule,
+        )
+      }
+    }
+  }
 
   if @length(side) != other.length(side) {
     fail LengthMismatch { existing: @length(side), incoming: other.length(side) }
