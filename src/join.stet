@@ -30,6 +30,16 @@ pub fn Grid.joined<C: Owned + Copy, E: EdgeValue + Equal, K: Owned + Copy + Equa
   spec beside = Cell(other_at.x - self_at.x, other_at.y - self_at.y)
 
   claim if not fits { fails } else if F is nothing { succeeds }
+  claim if fits and fails {
+    (any edge: Edge {
+      @has_border_edge(side, edge) and @edge_refusal(other, beside, edge, edge_rule) is not none
+    })
+      or any corner: Corner {
+        @has_border_corner(side, corner)
+          and @corner_refusal(other, beside, corner, corner_rule) is not none
+      }
+  }
+
   claim if succeeds {
     result.width == @width + if is_across { other.width } else { 0 }
   }

@@ -19,6 +19,17 @@ pub fn Grid.paste<C: Owned + Copy, E: EdgeValue + Equal, K: Owned + Copy + Equal
     and at.y + patch.height <= old @height
 
   claim if not fits { fails } else if F is nothing { succeeds }
+  claim if fits and fails {
+    (any edge: Edge {
+      patch.is_entered_by(at, edge)
+        and (old self).edge_refusal(patch, at, edge, edge_rule) is not none
+    })
+      or any corner: Corner {
+        patch.has_rim_corner(at, corner)
+          and (old self).corner_refusal(patch, at, corner, corner_rule) is not none
+      }
+  }
+
   claim if fails { identical(self, old self) }
   claim @width == old @width and @height == old @height
   claim if succeeds {

@@ -85,6 +85,42 @@ pub spec fn Grid.settles_corner<C: Owned + Copy, E: EdgeValue, K: Owned + Copy +
   is_settled(value, corner, @corner(corner), incoming.shifted_corner(corner, -at.x, -at.y), rule)
 }
 
+// What the rule fails with, if the two values differ and it does fail.
+pub spec fn refusal<Position: Plain, Value: Owned + Copy + Equal, F>(
+  at: Position,
+  existing: Value?,
+  incoming: Value?,
+  rule: fn(Disagreement<Position, Value>) -> Value fails F,
+) -> F? {
+  ours = try existing
+  theirs = try incoming
+  if ours == theirs { return none }
+  _ = rule(Disagreement { at, existing: ours, incoming: theirs }) catch problem { return problem }
+  none
+}
+
+// These two give that for one edge or corner, as above.
+
+pub spec fn Grid.edge_refusal<C: Owned + Copy, E: EdgeValue + Equal, K: Owned + Copy, F>(
+  self,
+  incoming: Grid<C, E, K>,
+  at: Cell,
+  edge: Edge,
+  rule: fn(Disagreement<Edge, E>) -> E fails F,
+) -> F? {
+  refusal(edge, @edge(edge), incoming.shifted_edge(edge, -at.x, -at.y), rule)
+}
+
+pub spec fn Grid.corner_refusal<C: Owned + Copy, E: EdgeValue, K: Owned + Copy + Equal, F>(
+  self,
+  incoming: Grid<C, E, K>,
+  at: Cell,
+  corner: Corner,
+  rule: fn(Disagreement<Corner, K>) -> K fails F,
+) -> F? {
+  refusal(corner, @corner(corner), incoming.shifted_corner(corner, -at.x, -at.y), rule)
+}
+
 // These two give the value that's dx east and dy south of a position, however far away that is.
 
 pub spec fn Grid.shifted_edge(self, edge: Edge, dx: Int, dy: Int) -> E? {
@@ -131,6 +167,19 @@ fn Grid.settle<C: Owned + Copy, E: EdgeValue + Equal, K: Owned + Copy + Equal, F
   claim if succeeds {
     every (corner, value) in result.corners {
       @settles_corner(incoming, at, corner, some(value), corner_rule)
+    }
+  }
+
+  // An edge's refusal comes before any corner's.
+  claim if fails problem {
+    if every edge in edges { @edge_refusal(incoming, at, edge, edge_rule) is none } {
+      any corner in corners {
+        identical(@corner_refusal(incoming, at, corner, corner_rule), some(problem))
+      }
+    } else {
+      any edge in edges {
+        identical(@edge_refusal(incoming, at, edge, edge_rule), some(problem))
+      }
     }
   }
 
