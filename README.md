@@ -78,6 +78,7 @@ These hold for any size and any types, for calls that return.
 - A crop has exactly the values of its rectangle, and fails only if that doesn't fit.
 - Away from the seam, a paste has the patch's values inside and the old ones outside, and a join has both grids' values in their places. A paste that fails changes nothing.
 - At every place on a paste's or a join's seam, the existing value stays if the two are equal, and otherwise the rule's answer does. If the grids fit, the call fails exactly when a rule refuses a place where they differ.
+- With `keep_existing`, no edge or corner of a seam changes, seen from either side. With `refuse_edge` and `refuse_corner`, a patch that fits is accepted exactly if it agrees all around its rim.
 - `outline` has exactly the edges with the region on one side only, each once.
 - `outline_loops` has those same edges, each once, in loops that are closed: each edge ends where the next one starts, and the last where the first does. No loop crosses between cells that only touch at a corner.
 

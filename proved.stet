@@ -1,7 +1,7 @@
 // Laws that span several calls. This file is only here for its proofs, and users can't import it.
 import ./wallgrid {
-  Cell, Corner, Edge, EdgeValue, Grid, Side, Transform, edge_value_laws, outline, outline_loops,
-  refuse_corner, refuse_edge, same_values_same_grid,
+  Cell, Corner, Edge, EdgeValue, Grid, Side, Transform, edge_value_laws, keep_existing, outline,
+  outline_loops, refuse_corner, refuse_edge, same_values_same_grid,
 }
 
 // Each cell of a grid has all of its edges and corners, and no edge dangles.
@@ -150,15 +150,94 @@ pub fn turn_four_times<C: Owned + Copy, E: EdgeValue, K: Owned + Copy>(
   four
 }
 
-// This has `paste` proved with rules that really fail.
+// With the rules that refuse, a patch that fits is accepted exactly if it agrees all around its
+// rim.
 pub fn paste_or_refuse<C: Owned + Copy, E: EdgeValue + Equal, K: Owned + Copy + Equal>(
   edit grid: Grid<C, E, K>,
   patch: Grid<C, E, K>,
   at: Cell,
 ) {
+  spec fits =
+    0 <= at.x <= old grid.width - patch.width and 0 <= at.y <= old grid.height - patch.height
+  spec edges_agree = every edge: Edge {
+    if patch.is_entered_by(at, edge) {
+      (old grid).edge(edge) == patch.shifted_edge(edge, -at.x, -at.y)
+    }
+  }
+
+  spec corners_agree = every corner: Corner {
+    if patch.has_rim_corner(at, corner) {
+      (old grid).corner(corner) == patch.shifted_corner(corner, -at.x, -at.y)
+    }
+  }
+
+  claim succeeds == (fits and edges_agree and corners_agree)
   claim if fails { identical(grid, old grid) }
 
   grid.paste(patch, at, refuse_edge, refuse_corner)
+}
+
+// With `keep_existing`, a patch can't knock out a wall or turn a door around, seen from either
+// side.
+pub fn paste_within_rim<C: Owned + Copy, E: EdgeValue + Equal, K: Owned + Copy + Equal>(
+  edit grid: Grid<C, E, K>,
+  patch: Grid<C, E, K>,
+  at: Cell,
+) {
+  claim every edge: Edge {
+    if patch.has_rim_edge(at, edge) { identical(grid.edge(edge), (old grid).edge(edge)) }
+  }
+
+  claim every corner: Corner {
+    if patch.has_rim_corner(at, corner) {
+      identical(grid.corner(corner), (old grid).corner(corner))
+    }
+  }
+
+  spec before = grid
+  grid.paste(patch, at, keep_existing, keep_existing)
+
+  prove every edge: Edge {
+    if patch.has_rim_edge(at, edge) { identical(grid.edge(edge), before.edge(edge)) }
+  } by {
+    prove before.has_edge(edge)
+    prove patch.is_entered_by(at, edge) or patch.is_entered_by(at, edge.opposite())
+    prove grid.shows_edge(before, Cell(0, 0), edge)
+      or grid.shows_edge(before, Cell(0, 0), edge.opposite())
+    shown_from_both_sides(grid, before, Cell(0, 0), edge)
+  }
+}
+
+// With `keep_existing`, the whole of a grid survives a join, including the side that was joined.
+pub fn join_onto<C: Owned + Copy, E: EdgeValue + Equal, K: Owned + Copy + Equal>(
+  grid: Grid<C, E, K>,
+  other: Grid<C, E, K>,
+  side: Side,
+) -> Grid<C, E, K> {
+  spec at =
+    Cell(if side is :west { other.width } else { 0 }, if side is :north { other.height } else { 0 })
+
+  claim if succeeds {
+    every edge: Edge { result.shows_edge(grid, at, edge) }
+  }
+
+  claim if succeeds {
+    every corner: Corner { result.shows_corner(grid, at, corner) }
+  }
+
+  both = grid.joined(other, side, keep_existing, keep_existing)
+
+  prove every edge: Edge {
+    if grid.has_edge(edge) { both.shows_edge(grid, at, edge) }
+  } by {
+    prove if grid.has_border_edge(side, edge.opposite()) {
+      both.shows_edge(grid, at, edge.opposite())
+    }
+
+    shown_from_both_sides(both, grid, at, edge)
+  }
+
+  both
 }
 
 // The edge between two cells is listed, from one side, exactly if one of them is in the region.
@@ -182,4 +261,17 @@ pub proof fn loops_have_no_gaps(region: Set<Cell>, index: Size, at: Size) {
   claim if outline_loops(region).get(index) is some(edges) and at < edges.size {
     edges[at].end() == edges[if at + 1 < edges.size { at + 1 } else { 0 }].start()
   }
+}
+
+// An edge that's found in its place from one side is found there from the other.
+proof fn shown_from_both_sides<C: Owned + Copy, E: EdgeValue, K: Owned + Copy>(
+  grid: Grid<C, E, K>,
+  piece: Grid<C, E, K>,
+  at: Cell,
+  edge: Edge,
+) {
+  require piece.has_edge(edge), 0 <= at.x <= grid.width, 0 <= at.y <= grid.height
+  claim if grid.shows_edge(piece, at, edge.opposite()) { grid.shows_edge(piece, at, edge) }
+
+  edge_value_laws<E>()
 }

@@ -28,20 +28,28 @@ Conflict is Shown {
 pub fn keep_existing<Position: Owned, Value: Owned + Copy>(
   disagreement: Disagreement<Position, Value>,
 ) -> Value {
+  claim identical(result, disagreement.existing)
+
   disagreement.existing
 }
 
 pub fn use_incoming<Position: Owned, Value: Owned + Copy>(
   disagreement: Disagreement<Position, Value>,
 ) -> Value {
+  claim identical(result, disagreement.incoming)
+
   disagreement.incoming
 }
 
 pub fn refuse_edge<E: Owned>(disagreement: Disagreement<Edge, E>) -> E fails Conflict {
+  claim fails :edge(at) and at == disagreement.at
+
   fail :edge(disagreement.at)
 }
 
 pub fn refuse_corner<K: Owned>(disagreement: Disagreement<Corner, K>) -> K fails Conflict {
+  claim fails :corner(at) and at == disagreement.at
+
   fail :corner(disagreement.at)
 }
 
