@@ -79,11 +79,12 @@ These hold for any size and any types, for calls that return.
 - Away from the seam, a paste has the patch's values inside and the old ones outside, and a join has both grids' values in their places. A paste that fails changes nothing.
 - At every place on a paste's or a join's seam, the existing value stays if the two are equal, and otherwise the rule's answer does. If the grids fit, the call fails exactly when a rule refuses a place where they differ.
 - With `keep_existing`, no edge or corner of a seam changes, seen from either side. With `refuse_edge` and `refuse_corner`, a patch that fits is accepted exactly if it agrees all around its rim.
+- `filled` puts its values everywhere. `cells`, `edges`, `corners` and `border` list each of their positions once, and `region` has exactly the cells that match.
 - `outline` has exactly the edges with the region on one side only, each once.
 - `outline_loops` has those same edges, each once, in loops that are closed: each edge ends where the next one starts, and the last where the first does. No loop crosses between cells that only touch at a corner.
 
 ## What's only tested
 - When the rules are called. Pastes and joins of small grids, at every offset and on every side, are compared with a plain drawing (tests/drawing.tests).
-- `region`, the lists of positions, edits in place, and that the ready-made edge values reverse as their names say.
+- Edits in place, and that the ready-made edge values reverse as their names say.
 
 Indexes, arithmetic and the sizes of a grid's parts are checked at run time where they aren't proved. So a negative size panics, and so does a position that would overflow an Int, as in `Cell(Int.max_value(), 0).neighbor(:east)`.

@@ -31,6 +31,19 @@ OutOfBounds is Shown {
 
 // Makes a grid with the same values everywhere. `edge` is what's seen looking east or south.
 pub fn Grid.filled(width: Size, height: Size, cell: C, edge: E, corner: K) -> Grid<C, E, K> {
+  claim result.width == width and result.height == height
+  claim every at: Cell {
+    if result.has_cell(at) { identical(result.cell(at), some(cell)) }
+  }
+
+  claim every at: Edge {
+    if result.has_edge(at) and at.side is :east | :south { identical(result.edge(at), some(edge)) }
+  }
+
+  claim every at: Corner {
+    if result.has_corner(at) { identical(result.corner(at), some(corner)) }
+  }
+
   Grid.filled_by(width, height, _ => cell, _ => edge, _ => corner)
 }
 

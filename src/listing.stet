@@ -3,18 +3,57 @@
 part of wallgrid
 
 // Every cell, row by row.
-pub fn Grid.cells(self) -> List<Cell> { row_by_row(@width, @height, (x, y) => Cell(x, y)) }
+pub fn Grid.cells(self) -> List<Cell> {
+  claim every cell: Cell { result.has(cell) == @has_cell(cell) }
+  claim every i, cell in result { i == cell.y * @width + cell.x }
+
+  cells = row_by_row(@width, @height, (x, y) => Cell(x, y))
+  prove every cell: Cell {
+    if @has_cell(cell) { cells[cell.y * @width + cell.x] == cell }
+  }
+
+  cells
+}
 
 // Every edge once, looking east and then looking south, as `filled_by` names them. Along the west
 // and north borders, an edge's cell is outside the grid.
 pub fn Grid.edges(self) -> List<Edge> {
-  row_by_row(@width + 1, @height, (x, y) => Cell(x - 1, y).edge(:east))
-    + row_by_row(@width, @height + 1, (x, y) => Cell(x, y - 1).edge(:south))
+  claim every edge: Edge {
+    result.has(edge) == (@has_edge(edge) and edge.side is :east | :south)
+  }
+
+  claim has_no_repeats(result)
+
+  eastward = row_by_row(@width + 1, @height, (x, y) => Cell(x - 1, y).edge(:east))
+  southward = row_by_row(@width, @height + 1, (x, y) => Cell(x, y - 1).edge(:south))
+  prove every i, edge in eastward { i == edge.cell.y * (@width + 1) + edge.cell.x + 1 }
+  prove every i, edge in southward { i == (edge.cell.y + 1) * @width + edge.cell.x }
+  prove every edge: Edge {
+    if @has_edge(edge) and edge.side == :east {
+      eastward[edge.cell.y * (@width + 1) + edge.cell.x + 1] == edge
+    }
+  }
+
+  prove every edge: Edge {
+    if @has_edge(edge) and edge.side == :south {
+      southward[(edge.cell.y + 1) * @width + edge.cell.x] == edge
+    }
+  }
+
+  eastward + southward
 }
 
 // Every corner, row by row.
 pub fn Grid.corners(self) -> List<Corner> {
-  row_by_row(@width + 1, @height + 1, (x, y) => Corner(x, y))
+  claim every corner: Corner { result.has(corner) == @has_corner(corner) }
+  claim every i, corner in result { i == corner.y * (@width + 1) + corner.x }
+
+  corners = row_by_row(@width + 1, @height + 1, (x, y) => Corner(x, y))
+  prove every corner: Corner {
+    if @has_corner(corner) { corners[corner.y * (@width + 1) + corner.x] == corner }
+  }
+
+  corners
 }
 
 // The cells whose values pass a test, ready to pass to `outline`.
@@ -22,9 +61,22 @@ pub fn Grid.region<C: Owned + Copy, E: EdgeValue, K: Owned + Copy, F>(
   self,
   matches: fn(C) -> Bool fails F,
 ) -> Set<Cell> fails F {
+  claim if succeeds {
+    every cell: Cell {
+      result.has(cell) == (@cell(cell) is some(value) and matches(value))
+    }
+  }
+
   var region = Set<Cell>()
   for y in 0..@height {
     for x in 0..@width {
+      invariant every cell: Cell {
+        region.has(cell)
+          == ((cell.y < y or (cell.y == y and cell.x < x))
+            and @cell(cell) is some(value)
+            and matches(value))
+      }
+
       if matches(@cell_values.at(x, y)) { region.add(Cell(x, y)) }
     }
   }
