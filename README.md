@@ -71,8 +71,8 @@ Pass `keep_existing`, `use_incoming`, `refuse_edge` or `refuse_corner` (which fa
 
 ## What's proved
 These hold for any size and any types, for calls that return.
-- Neighboring cells see the same edge, reversed for the opposite side.
-- Setting a cell, an edge or a corner stores that value and changes nothing else. It fails only outside the grid.
+- Neighboring cells see the same edge, reversed for the opposite side, and the same corners at its ends.
+- Setting a cell, an edge or a corner stores that value and changes nothing else. It fails only outside the grid. Editing a cell or a corner in place changes nothing else either.
 - A transform takes each cell where its name says, and each edge and corner goes along with its cells. An edge looks the same from its cell afterward, apart from `mirrored`.
 - Four quarter turns, two identical mirrorings, or a transform and its inverse restore everything.
 - A crop has exactly the values of its rectangle, and fails only if that doesn't fit.
@@ -85,6 +85,6 @@ These hold for any size and any types, for calls that return.
 
 ## What's only tested
 - When the rules are called. Pastes and joins of small grids, at every offset and on every side, are compared with a plain drawing (tests/drawing.tests).
-- Edits in place, and that the ready-made edge values reverse as their names say.
+- That the ready-made edge values reverse as their names say.
 
 Indexes, arithmetic and the sizes of a grid's parts are checked at run time where they aren't proved. So a negative size panics, and so does a position that would overflow an Int, as in `Cell(Int.max_value(), 0).neighbor(:east)`.

@@ -34,6 +34,50 @@ pub proof fn neighbors_see_the_same_edge<C: Owned + Copy, E: EdgeValue, K: Owned
   edge_value_laws<E>()
 }
 
+// Both cells name the same two corners at the ends of their edge, so the four around one agree.
+pub proof fn neighbors_see_the_same_corners(x: Size, y: Size) {
+  spec cell = Cell(x, y)
+
+  claim cell.corner(:north_east) == cell.neighbor(:east).corner(:north_west)
+  claim cell.corner(:south_east) == cell.neighbor(:east).corner(:south_west)
+  claim cell.corner(:south_west) == cell.neighbor(:south).corner(:north_west)
+  claim cell.corner(:south_east) == cell.neighbor(:south).corner(:north_east)
+}
+
+// Editing a cell's value in place is the same as setting it.
+pub fn edit_cell<C: Owned + Copy, E: EdgeValue, K: Owned + Copy>(
+  edit grid: Grid<C, E, K>,
+  cell: Cell,
+  value: C,
+) {
+  claim if grid.has_cell(cell) { identical(grid.cell(cell), some(value)) }
+  claim every other: Cell {
+    other == cell or identical(grid.cell(other), (old grid).cell(other))
+  }
+
+  claim every edge: Edge { identical(grid.edge(edge), (old grid).edge(edge)) }
+  claim every corner: Corner { identical(grid.corner(corner), (old grid).corner(corner)) }
+
+  if edit grid.cell(cell) is some(stored) { stored = value }
+}
+
+// So is editing a corner's.
+pub fn edit_corner<C: Owned + Copy, E: EdgeValue, K: Owned + Copy>(
+  edit grid: Grid<C, E, K>,
+  corner: Corner,
+  value: K,
+) {
+  claim if grid.has_corner(corner) { identical(grid.corner(corner), some(value)) }
+  claim every other: Corner {
+    other == corner or identical(grid.corner(other), (old grid).corner(other))
+  }
+
+  claim every edge: Edge { identical(grid.edge(edge), (old grid).edge(edge)) }
+  claim every cell: Cell { identical(grid.cell(cell), (old grid).cell(cell)) }
+
+  if edit grid.corner(corner) is some(stored) { stored = value }
+}
+
 // An edge stays between the same two cells and the same two corners, so a one-way door leads into
 // the same room. A rotation keeps its ends in order, and a mirroring swaps them.
 pub proof fn transforms_keep_alignment<C: Owned + Copy, E: EdgeValue, K: Owned + Copy>(
