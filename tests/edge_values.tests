@@ -11,6 +11,11 @@ test "the ready-made values keep the trait's laws" (wall: Bool, door: Passage?, 
   expect is_lawful(Flow { outward: each(0.0, 2.5, F64.infinity()) })
 }
 
+test "each passage lets people through as its name says" {
+  expect Passage.all.filter(passage => passage.can_leave) == [:open, :exit_only]
+  expect Passage.all.filter(passage => passage.can_enter) == [:open, :entry_only]
+}
+
 test "whoever may leave on one side may enter on the other" {
   passage = each(Passage.all)
   expect passage.reversed().can_enter == passage.can_leave
@@ -19,8 +24,9 @@ test "whoever may leave on one side may enter on the other" {
 }
 
 test "what flows out of one cell flows into the other" {
-  expect Flow { outward: 2.5 }.reversed() == Flow { outward: -2.5 }
-  expect Flow { outward: 2.5 }.mirrored() == Flow { outward: 2.5 }
+  outward = each(2.5, -2.5, 1e-300, 1e300, F64.infinity())
+  expect Flow { outward }.reversed() == Flow { outward: -outward }
+  expect Flow { outward }.mirrored() == Flow { outward }
 }
 
 test "an undirected value is the same from both sides" {
@@ -43,6 +49,11 @@ test "an optional passes both calls on to its value" {
   no_door: Hinge? = none
   expect door.reversed() == Hinge.right and door.mirrored() == Hinge.right
   expect no_door.reversed() is none and no_door.mirrored() is none
+}
+
+test "an optional door is reversed, but not mirrored, as a door is" {
+  door: Passage? = Passage.exit_only
+  expect door.reversed() == Passage.entry_only and door.mirrored() == Passage.exit_only
 }
 
 data Traffic { leaving: Int }
