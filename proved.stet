@@ -244,10 +244,6 @@ pub fn paste_within_rim<C: Owned + Copy, E: EdgeValue + Equal, K: Owned + Copy +
   prove every edge: Edge {
     if patch.has_rim_edge(at, edge) { identical(grid.edge(edge), before.edge(edge)) }
   } by {
-    prove before.has_edge(edge)
-    prove patch.is_entered_by(at, edge) or patch.is_entered_by(at, edge.opposite())
-    prove grid.shows_edge(before, Cell(0, 0), edge)
-      or grid.shows_edge(before, Cell(0, 0), edge.opposite())
     shown_from_both_sides(grid, before, Cell(0, 0), edge)
   }
 }
@@ -274,10 +270,6 @@ pub fn join_onto<C: Owned + Copy, E: EdgeValue + Equal, K: Owned + Copy + Equal>
   prove every edge: Edge {
     if grid.has_edge(edge) { both.shows_edge(grid, at, edge) }
   } by {
-    prove if grid.has_border_edge(side, edge.opposite()) {
-      both.shows_edge(grid, at, edge.opposite())
-    }
-
     shown_from_both_sides(both, grid, at, edge)
   }
 
