@@ -1,7 +1,7 @@
 // Laws that span several calls. This file is only here for its proofs, and users can't import it.
 import ./wallgrid {
-  Cell, Corner, Edge, EdgeValue, Grid, Side, Transform, edge_value_laws, keep_existing, outline,
-  outline_loops, refuse_corner, refuse_edge, same_values_same_grid,
+  Cell, Corner, Disagreement, Edge, EdgeValue, Flow, Grid, Side, Transform, edge_value_laws,
+  keep_existing, outline, outline_loops, refuse_corner, refuse_edge, same_values_same_grid,
 }
 
 // Each cell of a grid has all of its edges and corners, and no edge dangles.
@@ -274,6 +274,20 @@ pub fn join_onto<C: Owned + Copy, E: EdgeValue + Equal, K: Owned + Copy + Equal>
   }
 
   both
+}
+
+// Generic code is proved for a sample type whose equal values are identical. This has `paste` and
+// `joined` proved for floats too, where 0.0 equals -0.0 and a NaN equals nothing.
+pub fn paste_and_join_floats<F>(
+  edit grid: Grid<F64, Flow, F64>,
+  other: Grid<F64, Flow, F64>,
+  at: Cell,
+  side: Side,
+  edge_rule: fn(Disagreement<Edge, Flow>) -> Flow fails F,
+  corner_rule: fn(Disagreement<Corner, F64>) -> F64 fails F,
+) -> Grid<F64, Flow, F64> {
+  grid.paste(other, at, edge_rule, corner_rule)
+  grid.joined(other, side, edge_rule, corner_rule)
 }
 
 // The edge between two cells is listed, from one side, exactly if one of them is in the region.

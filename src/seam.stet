@@ -204,7 +204,10 @@ fn Grid.settle<C: Owned + Copy, E: EdgeValue + Equal, K: Owned + Copy + Equal, F
 
     offered = incoming.corner_at(corner.shifted(-at.x, -at.y))
     prove identical(incoming.shifted_corner(corner, -at.x, -at.y), some(offered))
-    seam.corners.push((corner, settled(corner, @corner_at(corner), offered, corner_rule)))
+    stays = settled(corner, @corner_at(corner), offered, corner_rule)
+    prove is_settled(some(stays), corner, some(@corner_at(corner)), some(offered), corner_rule)
+    prove @settles_corner(incoming, at, corner, some(stays), corner_rule)
+    seam.corners.push((corner, stays))
   }
 
   seam
