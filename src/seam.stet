@@ -53,94 +53,6 @@ pub fn refuse_corner<K: Owned>(disagreement: Disagreement<Corner, K>) -> K fails
   fail :corner(disagreement.at)
 }
 
-// Whether `value` is what should stay at one place on a seam: the existing value if the two are
-// equal, and otherwise the rule's answer.
-pub spec fn is_settled<Position: Plain, Value: Owned + Copy + Equal, F>(
-  value: Value?,
-  at: Position,
-  existing: Value?,
-  incoming: Value?,
-  rule: fn(Disagreement<Position, Value>) -> Value fails F,
-) -> Bool {
-  ours = existing else return false
-  theirs = incoming else return false
-  if ours == theirs { return identical(value, existing) }
-  answer = rule(Disagreement { at, existing: ours, incoming: theirs }) catch _ { return false }
-  identical(value, some(answer))
-}
-
-// These two say that of one edge or corner of this grid, if `incoming` is placed at `at`.
-
-pub spec fn Grid.settles_edge<C: Owned + Copy, E: EdgeValue + Equal, K: Owned + Copy, F>(
-  self,
-  incoming: Grid<C, E, K>,
-  at: Cell,
-  edge: Edge,
-  value: E?,
-  rule: fn(Disagreement<Edge, E>) -> E fails F,
-) -> Bool {
-  is_settled(value, edge, @edge(edge), incoming.shifted_edge(edge, -at.x, -at.y), rule)
-}
-
-pub spec fn Grid.settles_corner<C: Owned + Copy, E: EdgeValue, K: Owned + Copy + Equal, F>(
-  self,
-  incoming: Grid<C, E, K>,
-  at: Cell,
-  corner: Corner,
-  value: K?,
-  rule: fn(Disagreement<Corner, K>) -> K fails F,
-) -> Bool {
-  is_settled(value, corner, @corner(corner), incoming.shifted_corner(corner, -at.x, -at.y), rule)
-}
-
-// What the rule fails with, if the two values differ and it does fail.
-pub spec fn refusal<Position: Plain, Value: Owned + Copy + Equal, F>(
-  at: Position,
-  existing: Value?,
-  incoming: Value?,
-  rule: fn(Disagreement<Position, Value>) -> Value fails F,
-) -> F? {
-  ours = try existing
-  theirs = try incoming
-  if ours == theirs { return none }
-  _ = rule(Disagreement { at, existing: ours, incoming: theirs }) catch problem { return problem }
-  none
-}
-
-// These two give that for one edge or corner, as above.
-
-pub spec fn Grid.edge_refusal<C: Owned + Copy, E: EdgeValue + Equal, K: Owned + Copy, F>(
-  self,
-  incoming: Grid<C, E, K>,
-  at: Cell,
-  edge: Edge,
-  rule: fn(Disagreement<Edge, E>) -> E fails F,
-) -> F? {
-  refusal(edge, @edge(edge), incoming.shifted_edge(edge, -at.x, -at.y), rule)
-}
-
-pub spec fn Grid.corner_refusal<C: Owned + Copy, E: EdgeValue, K: Owned + Copy + Equal, F>(
-  self,
-  incoming: Grid<C, E, K>,
-  at: Cell,
-  corner: Corner,
-  rule: fn(Disagreement<Corner, K>) -> K fails F,
-) -> F? {
-  refusal(corner, @corner(corner), incoming.shifted_corner(corner, -at.x, -at.y), rule)
-}
-
-// These two give the value that's dx east and dy south of a position, however far away that is.
-
-pub spec fn Grid.shifted_edge(self, edge: Edge, dx: Int, dy: Int) -> E? {
-  (x, y) = (edge.cell.x + dx, edge.cell.y + dy)
-  if -1 <= x <= @width and -1 <= y <= @height { @edge(Cell(x, y).edge(edge.side)) } else { none }
-}
-
-pub spec fn Grid.shifted_corner(self, corner: Corner, dx: Int, dy: Int) -> K? {
-  (x, y) = (corner.x + dx, corner.y + dy)
-  if 0 <= x <= @width and 0 <= y <= @height { @corner(Corner(x, y)) } else { none }
-}
-
 // The values that are to stay along a seam, by their positions in the existing grid.
 type Seam<E: Owned, K: Owned> { edges: List<(Edge, E)>, corners: List<(Corner, K)> }
 
@@ -266,4 +178,94 @@ fn Grid.stitch(edit self, seam: Seam<E, K>, origin: Cell) {
 
     @corner_values.set(corner.x + origin.x, corner.y + origin.y, value)
   }
+}
+
+// The rest of this file is the terms that the claims about seams use.
+
+// Whether `value` is what should stay at one place on a seam: the existing value if the two are
+// equal, and otherwise the rule's answer.
+pub spec fn is_settled<Position: Plain, Value: Owned + Copy + Equal, F>(
+  value: Value?,
+  at: Position,
+  existing: Value?,
+  incoming: Value?,
+  rule: fn(Disagreement<Position, Value>) -> Value fails F,
+) -> Bool {
+  ours = existing else return false
+  theirs = incoming else return false
+  if ours == theirs { return identical(value, existing) }
+  answer = rule(Disagreement { at, existing: ours, incoming: theirs }) catch _ { return false }
+  identical(value, some(answer))
+}
+
+// These two say that of one edge or corner of this grid, if `incoming` is placed at `at`.
+
+pub spec fn Grid.settles_edge<C: Owned + Copy, E: EdgeValue + Equal, K: Owned + Copy, F>(
+  self,
+  incoming: Grid<C, E, K>,
+  at: Cell,
+  edge: Edge,
+  value: E?,
+  rule: fn(Disagreement<Edge, E>) -> E fails F,
+) -> Bool {
+  is_settled(value, edge, @edge(edge), incoming.shifted_edge(edge, -at.x, -at.y), rule)
+}
+
+pub spec fn Grid.settles_corner<C: Owned + Copy, E: EdgeValue, K: Owned + Copy + Equal, F>(
+  self,
+  incoming: Grid<C, E, K>,
+  at: Cell,
+  corner: Corner,
+  value: K?,
+  rule: fn(Disagreement<Corner, K>) -> K fails F,
+) -> Bool {
+  is_settled(value, corner, @corner(corner), incoming.shifted_corner(corner, -at.x, -at.y), rule)
+}
+
+// What the rule fails with, if the two values differ and it does fail.
+pub spec fn refusal<Position: Plain, Value: Owned + Copy + Equal, F>(
+  at: Position,
+  existing: Value?,
+  incoming: Value?,
+  rule: fn(Disagreement<Position, Value>) -> Value fails F,
+) -> F? {
+  ours = try existing
+  theirs = try incoming
+  if ours == theirs { return none }
+  _ = rule(Disagreement { at, existing: ours, incoming: theirs }) catch problem { return problem }
+  none
+}
+
+// These two give that for one edge or corner, as above.
+
+pub spec fn Grid.edge_refusal<C: Owned + Copy, E: EdgeValue + Equal, K: Owned + Copy, F>(
+  self,
+  incoming: Grid<C, E, K>,
+  at: Cell,
+  edge: Edge,
+  rule: fn(Disagreement<Edge, E>) -> E fails F,
+) -> F? {
+  refusal(edge, @edge(edge), incoming.shifted_edge(edge, -at.x, -at.y), rule)
+}
+
+pub spec fn Grid.corner_refusal<C: Owned + Copy, E: EdgeValue, K: Owned + Copy + Equal, F>(
+  self,
+  incoming: Grid<C, E, K>,
+  at: Cell,
+  corner: Corner,
+  rule: fn(Disagreement<Corner, K>) -> K fails F,
+) -> F? {
+  refusal(corner, @corner(corner), incoming.shifted_corner(corner, -at.x, -at.y), rule)
+}
+
+// These two give the value that's dx east and dy south of a position, however far away that is.
+
+pub spec fn Grid.shifted_edge(self, edge: Edge, dx: Int, dy: Int) -> E? {
+  (x, y) = (edge.cell.x + dx, edge.cell.y + dy)
+  if -1 <= x <= @width and -1 <= y <= @height { @edge(Cell(x, y).edge(edge.side)) } else { none }
+}
+
+pub spec fn Grid.shifted_corner(self, corner: Corner, dx: Int, dy: Int) -> K? {
+  (x, y) = (corner.x + dx, corner.y + dy)
+  if 0 <= x <= @width and 0 <= y <= @height { @corner(Corner(x, y)) } else { none }
 }
