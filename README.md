@@ -70,21 +70,33 @@ A rule is only called where the two grids differ. It gets a `Disagreement { at, 
 Pass `keep_existing`, `use_incoming`, `refuse_edge` or `refuse_corner` (which fail with a `Conflict` that says where), or a closure such as `seam => seam.existing or seam.incoming`. If a rule fails, so does the call, and the grid is unchanged.
 
 ## What's proved
-These hold for any size and any types, for calls that return.
+These hold for any size, for calls that return.
 - Neighboring cells see the same edge, reversed for the opposite side, and the same corners at its ends.
 - Setting a cell, an edge or a corner stores that value and changes nothing else. It fails only outside the grid. Editing a cell or a corner in place changes nothing else either.
 - A transform takes each cell where its name says, and each edge and corner goes along with its cells. An edge looks the same from its cell afterward, apart from `mirrored`.
 - Four quarter turns, two identical mirrorings, or a transform and its inverse restore everything.
 - A crop has exactly the values of its rectangle, and fails only if that doesn't fit.
 - Away from the seam, a paste has the patch's values inside and the old ones outside, and a join has both grids' values in their places. A paste that fails changes nothing.
-- At every place on a paste's or a join's seam, the existing value stays if the two are equal, and otherwise the rule's answer does. If the grids fit, the call fails exactly when a rule refuses a place where they differ.
+- At every place on a paste's or a join's seam, the existing value stays if the two are equal, and otherwise the rule's answer does. That's its answer for the position, the two values and the direction that "Seams" describes. If the grids fit, the call fails exactly when a rule refuses a place where they differ.
 - With `keep_existing`, no edge or corner of a seam changes, seen from either side. With `refuse_edge` and `refuse_corner`, a patch that fits is accepted exactly if it agrees all around its rim.
 - `filled` puts its values everywhere. `cells`, `edges`, `corners` and `border` list each of their positions once, and `region` has exactly the cells that match.
 - `outline` has exactly the edges with the region on one side only, each once.
 - `outline_loops` has those same edges, each once, in loops that are closed: each edge ends where the next one starts, and the last where the first does. No loop crosses between cells that only touch at a corner.
 
-## What's only tested
-- When the rules are called. Pastes and joins of small grids, at every offset and on every side, are compared with a plain drawing (tests/drawing.tests).
-- That the ready-made edge values reverse as their names say.
+### Where the proofs stop
+- They're made for a stand-in type, of which only its traits' laws are known, and whose equal values are identical. Pastes and joins are also proved for floats, where 0.0 equals -0.0 and a NaN equals nothing.
+- What they say of a rule's answers, or of `region`'s test, only covers a closure that has no effects and edits nothing.
+- They don't rule out a panic, or say how long a call takes.
 
+## What's only tested
+- How often a rule is called, and in what order: once for each place that differs, edges before corners, and not again after a failure. It's proved of the step that `paste` and `joined` share that an edge's refusal wins over a corner's, but that they pass on that same failure is only tested.
+- What `OutOfBounds` and `LengthMismatch` hold, and each failure's message.
+- Rules that have effects, and the order in which `filled_by` asks for values and `edges` lists them.
+- That the ready-made edge values reverse and let people through as their names say.
+- That the laws of an edge type are enforced in a program that imports this one (test/importer.sh).
+- That large calls finish without a panic: seams of 2,202 edges, a grid of 300 by 200 and a loop of 20,200 edges. The running times given above aren't checked.
+
+Crops, transforms, pastes and joins are also compared with a plain drawing (tests/drawing.tests), and outlines with a plain model.
+
+## What's checked at run time
 Indexes, arithmetic and the sizes of a grid's parts are checked at run time where they aren't proved. So a negative size panics, and so does a position that would overflow an Int, as in `Cell(Int.max_value(), 0).neighbor(:east)`.
