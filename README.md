@@ -70,7 +70,7 @@ A rule is only called where the two grids differ. It gets a `Disagreement { at, 
 Pass `keep_existing`, `use_incoming`, `refuse_edge` or `refuse_corner` (which fail with a `Conflict` that says where), or a closure such as `seam => seam.existing or seam.incoming`. If a rule fails, so does the call, and the grid is unchanged.
 
 ## What's proved
-These hold for any size, for calls that return.
+These hold for any size.
 - Neighboring cells see the same edge, reversed for the opposite side, and the same corners at its ends.
 - Setting a cell, an edge or a corner stores that value and changes nothing else. It fails only outside the grid. Editing a cell or a corner in place changes nothing else either.
 - A transform takes each cell where its name says, and each edge and corner goes along with its cells. An edge looks the same from its cell afterward, apart from `mirrored`.
@@ -82,11 +82,13 @@ These hold for any size, for calls that return.
 - `filled` puts its values everywhere. `cells`, `edges`, `corners` and `border` list each of their positions once, and `region` has exactly the cells that match.
 - `outline` has exactly the edges with the region on one side only, each once.
 - `outline_loops` has those same edges, each once, in loops that are closed: each edge ends where the next one starts, and the last where the first does. No loop crosses between cells that only touch at a corner.
+- Reading, setting, listing, cropping, transforming and outlining never panic, whatever position they're given. Nor does `filled`, for up to 2^56 corners.
 
 ### Where the proofs stop
 - They're made for a stand-in type, of which only its traits' laws are known, and whose equal values are identical. Pastes and joins are also proved for floats, where 0.0 equals -0.0 and a NaN equals nothing.
 - What they say of a rule's answers, or of `region`'s test, only covers a closure that has no effects and edits nothing.
-- They don't rule out a panic, or say how long a call takes.
+- They assume that memory doesn't run out, and that your closures and your type's `reversed` and `mirrored` return. They don't say how long a call takes.
+- They don't rule out a panic in `paste`, `joined` or `filled_by`, or in arithmetic on positions, such as `neighbor`, `end` and `cell_after`.
 
 ## What's only tested
 - How often a rule is called, and in what order: once for each place that differs, edges before corners, and not again after a failure. It's proved of the step that `paste` and `joined` share that an edge's refusal wins over a corner's, but that they pass on that same failure is only tested.
@@ -99,4 +101,4 @@ These hold for any size, for calls that return.
 Crops, transforms, pastes and joins are also compared with a plain drawing (tests/drawing.tests), and outlines with a plain model.
 
 ## What's checked at run time
-Indexes, arithmetic and the sizes of a grid's parts are checked at run time where they aren't proved. So a negative size panics, and so does a position that would overflow an Int, as in `Cell(Int.max_value(), 0).neighbor(:east)`.
+A size that's negative or too large panics, and so does a position that would overflow an Int, as in `Cell(Int.max_value(), 0).neighbor(:east)`.

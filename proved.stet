@@ -44,12 +44,27 @@ pub proof fn neighbors_see_the_same_corners(x: Size, y: Size) {
   claim cell.corner(:south_east) == cell.neighbor(:south).corner(:north_east)
 }
 
+// Only a size that no memory could hold is too large.
+pub fn fill<C: Owned + Copy, E: EdgeValue, K: Owned + Copy>(
+  width: Size,
+  height: Size,
+  cell: C,
+  edge: E,
+  corner: K,
+) -> Grid<C, E, K> {
+  require (width + 1) * (height + 1) <= 1 << 56
+  claim never panics
+
+  Grid.filled(width, height, cell, edge, corner)
+}
+
 // Editing a cell's value in place is the same as setting it.
 pub fn edit_cell<C: Owned + Copy, E: EdgeValue, K: Owned + Copy>(
   edit grid: Grid<C, E, K>,
   cell: Cell,
   value: C,
 ) {
+  claim never panics
   claim if grid.has_cell(cell) { identical(grid.cell(cell), some(value)) }
   claim every other: Cell {
     other == cell or identical(grid.cell(other), (old grid).cell(other))
@@ -67,6 +82,7 @@ pub fn edit_corner<C: Owned + Copy, E: EdgeValue, K: Owned + Copy>(
   corner: Corner,
   value: K,
 ) {
+  claim never panics
   claim if grid.has_corner(corner) { identical(grid.corner(corner), some(value)) }
   claim every other: Corner {
     other == corner or identical(grid.corner(other), (old grid).corner(other))

@@ -5,6 +5,7 @@ part of wallgrid
 // Returns a copy of the rectangle whose north-west cell is `at`, with the edges and corners on its
 // rim.
 pub fn Grid.cropped(self, at: Cell, width: Size, height: Size) -> Grid<C, E, K> fails OutOfBounds {
+  claim never panics
   claim succeeds
     == (0 <= at.x and at.x + width <= @width and 0 <= at.y and at.y + height <= @height)
   claim if succeeds { result.width == width and result.height == height }

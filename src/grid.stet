@@ -111,6 +111,7 @@ pub fn Grid.cell(self, cell: Cell) -> edit C? {
 
 // Returns a copy of the value, as `edge.cell` sees it.
 pub fn Grid.edge(self, edge: Edge) -> E? {
+  claim never panics
   claim (result is not none) == @has_edge(edge)
 
   if @has_edge(edge) { @edge_at(edge) } else { none }
@@ -122,6 +123,7 @@ pub fn Grid.corner(self, corner: Corner) -> edit K? {
 }
 
 pub fn Grid.set_cell(edit self, cell: Cell, take value: C) fails OutOfBounds {
+  claim never panics
   claim fails == not (old self).has_cell(cell)
   claim if succeeds { identical(@cell(cell), some(old value)) } else { identical(self, old self) }
   claim every other: Cell {
@@ -136,6 +138,7 @@ pub fn Grid.set_cell(edit self, cell: Cell, take value: C) fails OutOfBounds {
 
 // `value` is what `edge.cell` will see. Its neighbor will see the reverse.
 pub fn Grid.set_edge(edit self, edge: Edge, take value: E) fails OutOfBounds {
+  claim never panics
   claim fails == not (old self).has_edge(edge)
   claim if succeeds { identical(@edge(edge), some(old value)) } else { identical(self, old self) }
   claim every other: Edge {
@@ -153,6 +156,7 @@ pub fn Grid.set_edge(edit self, edge: Edge, take value: E) fails OutOfBounds {
 }
 
 pub fn Grid.set_corner(edit self, corner: Corner, take value: K) fails OutOfBounds {
+  claim never panics
   claim fails == not (old self).has_corner(corner)
   claim if succeeds {
     identical(@corner(corner), some(old value))

@@ -4,6 +4,7 @@ part of wallgrid
 
 // Every cell, row by row.
 pub fn Grid.cells(self) -> List<Cell> {
+  claim never panics
   claim every cell: Cell { result.has(cell) == @has_cell(cell) }
   claim every i, cell in result { i == cell.y * @width + cell.x }
 
@@ -18,6 +19,7 @@ pub fn Grid.cells(self) -> List<Cell> {
 // Every edge once, looking east and then looking south, as `filled_by` names them. Along the west
 // and north borders, an edge's cell is outside the grid.
 pub fn Grid.edges(self) -> List<Edge> {
+  claim never panics
   claim every edge: Edge {
     result.has(edge) == (@has_edge(edge) and edge.side is :east | :south)
   }
@@ -45,6 +47,7 @@ pub fn Grid.edges(self) -> List<Edge> {
 
 // Every corner, row by row.
 pub fn Grid.corners(self) -> List<Corner> {
+  claim never panics
   claim every corner: Corner { result.has(corner) == @has_corner(corner) }
   claim every i, corner in result { i == corner.y * (@width + 1) + corner.x }
 
@@ -61,6 +64,7 @@ pub fn Grid.region<C: Owned + Copy, E: EdgeValue, K: Owned + Copy, F>(
   self,
   matches: fn(C) -> Bool fails F,
 ) -> Set<Cell> fails F {
+  claim never panics
   claim if succeeds {
     every cell: Cell {
       result.has(cell) == (@cell(cell) is some(value) and matches(value))
@@ -86,6 +90,7 @@ pub fn Grid.region<C: Owned + Copy, E: EdgeValue, K: Owned + Copy, F>(
 
 // The edges along one side of the grid, looking out, from west to east or from north to south.
 pub fn Grid.border(self, side: Side) -> List<Edge> {
+  claim never panics
   claim every edge: Edge { result.has(edge) == @has_border_edge(side, edge) }
   claim every i, edge in result {
     i == if side is :east | :west { edge.cell.y } else { edge.cell.x }

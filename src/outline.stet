@@ -4,6 +4,7 @@ part of wallgrid
 
 // Returns the edges that have the region on one side only, each as it's seen from inside.
 pub fn outline(region: Set<Cell>) -> List<Edge> {
+  claim never panics
   claim every edge: Edge { result.has(edge) == is_on_outline(region, edge) }
   claim has_no_repeats(result)
 
@@ -43,6 +44,7 @@ pub spec fn is_on_outline(region: Set<Cell>, edge: Edge) -> Bool {
 // starts. A loop keeps the region on its right, so it runs clockwise around the outside and
 // counterclockwise around a hole. It never crosses between cells that only touch at a corner.
 pub fn outline_loops(region: Set<Cell>) -> List<List<Edge>> {
+  claim never panics
   claim every edge: Edge { flattened(result).has(edge) == is_on_outline(region, edge) }
   claim has_no_repeats(flattened(result))
   claim every edges in result { is_closed_loop(region, edges) }

@@ -40,6 +40,7 @@ pub fn Side.transformed(self, transform: Transform) -> Side {
 
 // Returns a rotated or mirrored copy. Values on cells and corners move, but don't change.
 pub fn Grid.transformed(self, transform: Transform) -> Grid<C, E, K> {
+  claim never panics
   claim result.width == if transform.transposes { @height } else { @width }
   claim result.height == if transform.transposes { @width } else { @height }
   claim every cell: Cell {
