@@ -82,13 +82,13 @@ These hold for any size.
 - `filled` puts its values everywhere. `cells`, `edges`, `corners` and `border` list each of their positions once, and `region` has exactly the cells that match.
 - `outline` has exactly the edges with the region on one side only, each once.
 - `outline_loops` has those same edges, each once, in loops that are closed: each edge ends where the next one starts, and the last where the first does. No loop crosses between cells that only touch at a corner.
-- Reading, setting, listing, cropping, transforming and outlining never panic, whatever position they're given. Nor does `filled`, for up to 2^56 corners.
+- Reading, setting, listing, cropping, transforming, pasting, joining and outlining never panic, whatever position they're given. Nor does `filled`, for up to 2^56 corners.
 
 ### Where the proofs stop
 - They're made for a stand-in type, of which only its traits' laws are known, and whose equal values are identical. Pastes and joins are also proved for floats, where 0.0 equals -0.0 and a NaN equals nothing.
 - What they say of a rule's answers, or of `region`'s test, only covers a closure that has no effects and edits nothing.
 - They assume that memory doesn't run out, and that your closures and your type's `reversed` and `mirrored` return. They don't say how long a call takes.
-- They don't rule out a panic in `paste`, `joined` or `filled_by`, or in arithmetic on positions, such as `neighbor`, `end` and `cell_after`.
+- They don't rule out a panic in `filled_by`, or in arithmetic on positions, such as `neighbor`, `end` and `cell_after`.
 
 ## What's only tested
 - How often a rule is called, and in what order: once for each place that differs, edges before corners, and not again after a failure. It's proved of the step that `paste` and `joined` share that an edge's refusal wins over a corner's, but that they pass on that same failure is only tested.
@@ -96,7 +96,7 @@ These hold for any size.
 - Rules that have effects, and the order in which `filled_by` asks for values and `edges` lists them.
 - That the ready-made edge values reverse and let people through as their names say.
 - That the laws of an edge type are enforced in a program that imports this one (test/importer.sh).
-- That large calls finish without a panic: seams of 2,202 edges, a grid of 300 by 200 and a loop of 20,200 edges. The running times given above aren't checked.
+- That large calls finish: seams of 2,202 edges, a grid of 300 by 200 and a loop of 20,200 edges. The running times given above aren't checked.
 
 Crops, transforms, pastes and joins are also compared with a plain drawing (tests/drawing.tests), and outlines with a plain model.
 

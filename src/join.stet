@@ -29,6 +29,7 @@ pub fn Grid.joined<C: Owned + Copy, E: EdgeValue + Equal, K: Owned + Copy + Equa
     Cell(if side is :east { @width } else { 0 }, if side is :south { @height } else { 0 })
   spec beside = Cell(other_at.x - self_at.x, other_at.y - self_at.y)
 
+  claim never panics
   claim if not fits { fails } else if F is nothing { succeeds }
   claim if fits and fails {
     (any edge: Edge {
@@ -92,6 +93,9 @@ pub fn Grid.joined<C: Owned + Copy, E: EdgeValue + Equal, K: Owned + Copy + Equa
   }
 
   spec unstitched = both
+  prove every (edge, _) in seam.edges { @has_edge(edge) }
+  prove every (corner, _) in seam.corners { @has_corner(corner) }
+  prove ours.x + @width <= both.width and ours.y + @height <= both.height
   both.stitch(seam, ours)
   proof stitching_leaves_the_rest(unstitched, both, seam, ours, self, ours, side)
   proof stitching_leaves_the_rest(

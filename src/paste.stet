@@ -18,6 +18,7 @@ pub fn Grid.paste<C: Owned + Copy, E: EdgeValue + Equal, K: Owned + Copy + Equal
     and 0 <= at.y
     and at.y + patch.height <= old @height
 
+  claim never panics
   claim if not fits { fails } else if F is nothing { succeeds }
   claim if fits and fails {
     (any edge: Edge {
@@ -69,6 +70,7 @@ pub fn Grid.paste<C: Owned + Copy, E: EdgeValue + Equal, K: Owned + Copy + Equal
   // A rule may fail, so the whole seam is settled before anything is written.
   seam = @settle(patch, at, patch.rim_edges(at), patch.rim_corners(at), edge_rule, corner_rule)
   @overwrite(patch, at)
+  prove every (edge, _) in seam.edges { @has_edge(edge) }
   @stitch(seam, Cell(0, 0))
 }
 

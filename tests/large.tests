@@ -77,7 +77,7 @@ test "a paste settles all of a long seam" {
 
 test "a join settles all of a long seam" { expect joins_as_drawn(1100, 1, each(Side.all), 1) }
 
-// The proofs say nothing about a call that panics, or that takes too long.
+// The proofs say nothing about a call that takes too long.
 test "a large grid can be cut up, turned and put back together" {
   grid = speckled(300, 200, 1)
   transform = each(Transform.rotate_clockwise, Transform.mirror_antidiagonal)
