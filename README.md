@@ -72,6 +72,7 @@ Pass `keep_existing`, `use_incoming`, `refuse_edge` or `refuse_corner` (which fa
 ## What's proved
 These hold for any size.
 - Neighboring cells see the same edge, reversed for the opposite side, and the same corners at its ends.
+- A finite `Flow` that leaves one cell enters the other in full, and whoever may leave through a `Passage` may enter on its other side. A mirror turns neither around.
 - Setting a cell, an edge or a corner stores that value and changes nothing else. It fails only outside the grid. Editing a cell or a corner in place changes nothing else either.
 - A transform takes each cell where its name says, and each edge and corner goes along with its cells. An edge looks the same from its cell afterward, apart from `mirrored`.
 - Four quarter turns, two identical mirrorings, or a transform and its inverse restore everything.
@@ -94,7 +95,7 @@ These hold for any size.
 - How often a rule is called, and in what order: once for each place that differs, edges before corners, and not again after a failure. It's proved of the step that `paste` and `joined` share that an edge's refusal wins over a corner's, but that they pass on that same failure is only tested.
 - What `OutOfBounds` and `LengthMismatch` hold, and each failure's message.
 - Rules that have effects, and the order in which `filled_by` asks for values and `edges` lists them.
-- That the ready-made edge values reverse and let people through as their names say.
+- That each `Passage` lets people through as its name says, that a `Bool` or an `Undirected` is the same from both sides, and that an optional is reversed and mirrored as its value is.
 - That the laws of an edge type are enforced in a program that imports this one (test/importer.sh).
 - That large calls finish: seams of 2,202 edges, a grid of 300 by 200 and a loop of 20,200 edges. The running times given above aren't checked.
 

@@ -1,7 +1,8 @@
 // Laws that span several calls. This file is only here for its proofs, and users can't import it.
 import ./wallgrid {
-  Cell, Corner, Disagreement, Edge, EdgeValue, Flow, Grid, Side, Transform, edge_value_laws,
-  keep_existing, outline, outline_loops, refuse_corner, refuse_edge, same_values_same_grid,
+  Cell, Corner, Disagreement, Edge, EdgeValue, Flow, Grid, Passage, Side, Transform,
+  edge_value_laws, keep_existing, outline, outline_loops, refuse_corner, refuse_edge,
+  same_values_same_grid,
 }
 
 // Each cell of a grid has all of its edges and corners, and no edge dangles.
@@ -32,6 +33,20 @@ pub proof fn neighbors_see_the_same_edge<C: Owned + Copy, E: EdgeValue, K: Owned
   }
 
   edge_value_laws<E>()
+}
+
+// The trait's laws would also let a value with a direction look the same from both sides. Here,
+// what flows out of one cell flows into the other, and a mirror doesn't change which way.
+pub proof fn no_flow_is_lost_at_an_edge(flow: Flow) {
+  claim if flow.outward.is_finite() { flow.outward + flow.reversed().outward == 0.0 }
+  claim identical(flow.mirrored(), flow)
+}
+
+// Whoever may leave on one side may enter on the other, and a mirror doesn't turn a door around.
+pub proof fn both_sides_agree_on_who_may_pass(passage: Passage) {
+  claim passage.reversed().can_enter == passage.can_leave
+  claim passage.reversed().can_leave == passage.can_enter
+  claim passage.mirrored() == passage
 }
 
 // Both cells name the same two corners at the ends of their edge, so the four around one agree.
