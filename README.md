@@ -62,7 +62,7 @@ Door is EdgeValue {
 }
 ```
 
-`reversed` and `mirrored` each have to undo themselves, and their order mustn't matter. Your program's proofs check that for your type.
+`reversed` and `mirrored` each have to undo themselves, and their order mustn't matter. Your program's proofs check that for your type. A generic type that holds another edge value, say in a field `way: E`, has to pass the laws on with `spec fn keeps_laws(self) -> Bool { @way.keeps_laws() }`.
 
 ## Seams
 A rule is only called where the two grids differ. It gets a `Disagreement { at, existing, incoming }`, and returns the value that stays. Edges are seen from the existing grid, looking toward the incoming one, so a rule means the same on every side. A patch with no width or no height has no inside to look into, so its edges are seen looking east or south, as `filled` sees them.
@@ -96,7 +96,7 @@ These hold for any size.
 - What `OutOfBounds` and `LengthMismatch` hold, and each failure's message.
 - Rules that have effects, and the order in which `filled_by` asks for values and `edges` lists them.
 - That each `Passage` lets people through as its name says, that a `Bool` or an `Undirected` is the same from both sides, and that an optional is reversed and mirrored as its value is.
-- That the laws of an edge type are enforced in a program that imports this one (test/importer.sh).
+- That the laws of an edge type are enforced in a program that imports this one, and that a program whose type keeps them can be released (test/importer.sh).
 - That large calls finish: seams of 2,202 edges, a grid of 300 by 200 and a loop of 20,200 edges. The running times given above aren't checked.
 
 Crops, transforms, pastes and joins are also compared with a plain drawing (tests/drawing.tests), and outlines with a plain model.

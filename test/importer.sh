@@ -1,6 +1,7 @@
 #!/bin/sh
 # Neighbors only agree, and transforms only undo each other, if an edge type keeps EdgeValue's laws.
-# This imports the package as a user would, and checks that their proofs enforce each law.
+# This imports the package as a user would, and checks that their proofs enforce each law,
+# and accept a type that keeps them.
 set -eu
 
 package=$PWD
@@ -48,3 +49,38 @@ prove "$reversed" "$mirrored" || { cat report; exit 1; }
 expect_refused "reversal doesn't undo itself" '..self, is_out: true' "$mirrored"
 expect_refused "mirroring doesn't undo itself" '..self, is_out: not @is_out' '..self, is_left: true'
 expect_refused "reversal and mirroring depend on their order" 'is_out: @is_left, is_left: @is_out' "$mirrored"
+
+# A lawful program has to be able to ship, whichever calls it makes. The package's own proofs don't
+# show that, since some kinds of claim are proved again for each importer's types. Traffic's
+# reversal can overflow, and Toll is generic.
+cat >src/main.stet <<'STET'
+import acme/wallgrid { Cell, Corner, EdgeValue, Grid, keep_existing, outline_loops, refuse_corner }
+
+data Traffic { leaving: Int }
+
+Traffic is EdgeValue {
+  fn reversed(self) -> Traffic { Traffic { leaving: -@leaving } }
+}
+
+data Toll<E: EdgeValue> { way: E, price: Int }
+
+Toll<E> is EdgeValue {
+  fn reversed(self) -> Toll<E> { Toll { ..self, way: @way.reversed() } }
+  fn mirrored(self) -> Toll<E> { Toll { ..self, way: @way.mirrored() } }
+  spec fn keeps_laws(self) -> Bool { @way.keeps_laws() }
+}
+
+fn main() {
+  toll = Toll { way: Traffic { leaving: 3 }, price: 5 }
+  var town = Grid.filled(2, 2, "house", toll, false)
+  town.set_cell(Cell(0, 0), "park")
+  town.set_edge(Cell(0, 0).edge(:north), toll)
+  town.set_corner(Corner(1, 1), true)
+  town.paste(town.cropped(Cell(0, 0), 1, 1), Cell(1, 1), seam => seam.incoming, keep_existing)
+  both = town.joined(town.transformed(:mirror_left_right), :east, keep_existing, refuse_corner)
+  Console.print("{outline_loops(both.region(name => name == "park")).size}")
+}
+STET
+stet release >report 2>&1 || { cat report; exit 1; }
+parks=$(out/main)
+[ "$parks" = 3 ] || { echo "expected 3 parks, and found $parks"; exit 1; }
