@@ -97,7 +97,7 @@ These hold for any size.
 - Rules that have effects, and the order in which `filled_by` asks for values and `edges` lists them.
 - That each `Passage` lets people through as its name says, that a `Bool` or an `Undirected` is the same from both sides, and that an optional is reversed and mirrored as its value is.
 - That the laws of an edge type are enforced in a program that imports this one, and that a program whose type keeps them can be released (test/importer.sh).
-- That large calls finish: seams of 2,202 edges, a grid of 300 by 200 and a loop of 20,200 edges. The running times given above aren't checked.
+- The running times given above, and only loosely: each kind of call is made on a million cells, within a limit that a quadratic one would miss (test/large.sh).
 
 Crops, transforms, pastes and joins are also compared with a plain drawing (tests/drawing.tests), and outlines with a plain model.
 
