@@ -17,7 +17,7 @@
 
 ## Other rules
 - A grid may have no width or no height. It's then a line of edges and corners, and can be cropped out, pasted and joined like any other.
-- An edge on the border can be read and set from the cell just outside the grid too.
+- An edge on the border can be read and set from the cell just outside the grid too. That's how a paste names it to a rule, or in a `Conflict`, when it looks into the patch from there, as in "the south edge of cell (0, -1)".
 - A transform moves the values on cells and corners, but doesn't change them. A caller turns one that has a direction by `Side.transformed`.
 - Joining on the north or west moves the existing cells, since a grid starts at (0, 0). A rule is still told positions in the existing grid.
 - Values on a seam are compared with `==`, and the existing one stays if they're equal. So 0.0 agrees with -0.0.
