@@ -69,6 +69,8 @@ A rule is only called where the two grids differ. It gets a `Disagreement { at, 
 
 Pass `keep_existing`, `use_incoming`, `refuse_edge` or `refuse_corner` (which fail with a `Conflict` that says where), or a closure such as `seam => seam.existing or seam.incoming`. If a rule fails, so does the call, and the grid is unchanged.
 
+Values are compared with `==`, so two NaNs don't agree. To say "no data", store an optional, such as a `Flow?` or an `F64?`.
+
 ## What's proved
 These hold for any size.
 - Neighboring cells see the same edge, reversed for the opposite side, and the same corners at its ends.
