@@ -16,4 +16,5 @@ part src/seam
 part src/paste
 part src/join
 part src/outline
+part src/reach
 part src/lemmas
