@@ -17,4 +17,5 @@ part src/paste
 part src/join
 part src/outline
 part src/reach
+part src/piece
 part src/lemmas

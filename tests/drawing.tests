@@ -1,19 +1,39 @@
 // A plain model of a grid: marks on a sheet of paper. The cell (x, y) is drawn at (2x + 1, 2y + 1),
 // with its edges and corners on the points around it. An arrow is drawn the way that it points on
 // the sheet, so nothing here knows about sides or reversal.
-import wallgrid { Cell, Corner, Side }
-import ./samples { Sample }
+import wallgrid { Cell, Corner, Edge, Side }
+import ./samples { Arrow, Sample, SamplePiece }
 
 pub type Mark = cell(Int) | arrow(Int, (Int, Int)) | corner(Text)
 pub type Drawing = Map<(Int, Int), Mark>
 
 pub fn draw(grid: Sample) -> Drawing {
+  draw_by(grid.width, grid.height, at => grid.cell(at), at => grid.edge(at), at => grid.corner(at))
+}
+
+pub fn draw_piece(piece: SamplePiece) -> Drawing {
+  draw_by(
+    piece.width,
+    piece.height,
+    at => piece.cell(at),
+    at => piece.edge(at),
+    at => piece.corner(at),
+  )
+}
+
+fn draw_by(
+  width: Size,
+  height: Size,
+  cell_at: fn(Cell) -> Int?,
+  edge_at: fn(Edge) -> Arrow?,
+  corner_at: fn(Corner) -> Text?,
+) -> Drawing {
   var drawing = Drawing()
-  for x in -2..grid.width + 2 {
-    for y in -2..grid.height + 2 {
-      if grid.cell(Cell(x, y)) is some(value) { drawing[(2 * x + 1, 2 * y + 1)] = :cell(value) }
-      if grid.corner(Corner(x, y)) is some(value) { drawing[(2 * x, 2 * y)] = :corner(value) }
-      draw_edges(edit drawing, grid, Cell(x, y))
+  for x in -2..width + 2 {
+    for y in -2..height + 2 {
+      if cell_at(Cell(x, y)) is some(value) { drawing[(2 * x + 1, 2 * y + 1)] = :cell(value) }
+      if corner_at(Corner(x, y)) is some(value) { drawing[(2 * x, 2 * y)] = :corner(value) }
+      draw_edges(edit drawing, Cell(x, y), edge_at)
     }
   }
 
@@ -21,14 +41,14 @@ pub fn draw(grid: Sample) -> Drawing {
 }
 
 // Each edge is drawn from both of its cells, which have to agree.
-fn draw_edges(edit drawing: Drawing, grid: Sample, cell: Cell) {
+fn draw_edges(edit drawing: Drawing, cell: Cell, edge_at: fn(Edge) -> Arrow?) {
   for (side, dx, dy) in [
     (Side.north, 0, -1),
     (Side.east, 1, 0),
     (Side.south, 0, 1),
     (Side.west, -1, 0),
   ] {
-    arrow = grid.edge(cell.edge(side)) else continue
+    arrow = edge_at(cell.edge(side)) else continue
     out = if arrow.points_out { 1 } else { -1 }
     right = if arrow.points_right { 1 } else { -1 }
     mark = Mark.arrow(arrow.id, (out * dx - right * dy, out * dy + right * dx))
@@ -39,6 +59,18 @@ fn draw_edges(edit drawing: Drawing, grid: Sample, cell: Cell) {
 
     drawing[point] = mark
   }
+}
+
+// Keeps the marks on these cells, and on the eight points around each.
+pub fn cut_out(drawing: Drawing, cells: Set<Cell>) -> Drawing {
+  var kept = Drawing()
+  for cell in cells {
+    for x in 2 * cell.x..=2 * cell.x + 2 {
+      for y in 2 * cell.y..=2 * cell.y + 2 { kept[(x, y)] = drawing[(x, y)] }
+    }
+  }
+
+  kept
 }
 
 // Moves the marks by whole cells.

@@ -1,6 +1,6 @@
 // Grids in which every value is different, so that one in the wrong place is always noticed.
 import random
-import wallgrid { EdgeValue, Grid }
+import wallgrid { Cell, EdgeValue, Grid, Passage, Piece }
 
 // It points both across its edge and along it, so each way of turning it looks different.
 pub data Arrow { id: Int, points_out: Bool, points_right: Bool }
@@ -14,6 +14,7 @@ pub Arrow is EdgeValue {
 }
 
 pub type Sample = Grid<Int, Arrow, Text>
+pub type SamplePiece = Piece<Int, Arrow, Text>
 
 // A width or a height.
 pub type Extent = Int where 0 <= it <= 4
@@ -47,3 +48,25 @@ pub fn speckled(width: Size, height: Size, seed: u64) -> Sample {
     _ => if corners.below(2) == 0 { "a" } else { "b" },
   )
 }
+
+// The cells of a rectangle whose bits are set, counting row by row.
+pub fn cells_by_bits(bits: Int, at: Cell, width: Size, height: Size) -> Set<Cell> {
+  var cells = Set<Cell>()
+  for i in 0..width * height {
+    if ((bits >> i) & 1) == 1 { cells.add(Cell(at.x + i % width, at.y + i / width)) }
+  }
+
+  cells
+}
+
+pub type Plan = Grid<Int, Passage, Bool>
+
+// It's all walls and pillars, apart from one one-way door.
+pub fn walled_plan() -> Plan {
+  var plan = Grid.filled_by(4, 3, cell => 10 * cell.y + cell.x, _ => Passage.wall, _ => true)
+  plan.set_edge(Cell(1, 1).edge(:east), :exit_only)
+  plan
+}
+
+// The door of `walled_plan` leads from these cells into their notch.
+pub fn l_cells() -> Set<Cell> { Set.of([Cell(1, 1), Cell(1, 2), Cell(2, 2)]) }
