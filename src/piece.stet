@@ -1,4 +1,4 @@
-// Lifting any set of cells out of a grid.
+// Lifting any set of cells out of a grid, and reading and turning the piece.
 
 part of wallgrid
 
@@ -81,3 +81,23 @@ pub fn Piece.cell(self, cell: Cell) -> read C? { try @values.cell(cell) }
 pub fn Piece.edge(self, edge: Edge) -> E? { try @values.edge(edge) }
 
 pub fn Piece.corner(self, corner: Corner) -> read K? { try @values.corner(corner) }
+
+// Returns a rotated or mirrored copy, as `Grid.transformed` does.
+pub fn Piece.transformed(self, transform: Transform) -> Piece<C, E, K> {
+  values = @values.transformed(transform)
+  Piece { width: values.width, height: values.height, values }
+}
+
+// These three say where a position in this piece ends up in `transformed(transform)`.
+
+pub fn Piece.cell_after(self, transform: Transform, cell: Cell) -> Cell {
+  @values.cell_after(transform, cell)
+}
+
+pub fn Piece.edge_after(self, transform: Transform, edge: Edge) -> Edge {
+  @values.edge_after(transform, edge)
+}
+
+pub fn Piece.corner_after(self, transform: Transform, corner: Corner) -> Corner {
+  @values.corner_after(transform, corner)
+}

@@ -1,4 +1,4 @@
-import wallgrid { Cell, Corner, Grid, OutOfBounds, Passage, outline }
+import wallgrid { Cell, Corner, Grid, OutOfBounds, Passage, Transform, outline }
 import ./drawing { cut_out, draw, draw_piece, slide }
 import ./samples { cells_by_bits, l_cells, numbered, walled_plan }
 
@@ -73,4 +73,35 @@ test "a value that says \"no data\" is still part of a piece" {
   expect piece.edge(Cell(0, 0).edge(:north)) is some(none)
   expect piece.edge(Cell(1, 0).edge(:north)) is none
   expect piece.corner(Corner(0, 0)) is some(none) and piece.corner(Corner(2, 0)) is none
+}
+
+test "an L turns clockwise with its door, and three more turns restore it" {
+  (room, _) = walled_plan().lifted(l_cells())
+  turned = room.transformed(:rotate_clockwise)
+  expect turned.cell(Cell(0, 0)) == 21 and turned.cell(Cell(1, 0)) == 11
+  expect turned.cell(Cell(0, 1)) == 22 and turned.cell(Cell(1, 1)) is none
+  expect turned.edge(Cell(1, 0).edge(:south)) == :exit_only
+  expect turned
+      .transformed(:rotate_clockwise)
+      .transformed(:rotate_clockwise)
+      .transformed(:rotate_clockwise)
+    == room
+}
+
+test "lifting and then turning is the same as turning and then lifting" {
+  grid = numbered(4, 5)
+  transform = each(Transform.all)
+  turned = grid.transformed(transform)
+  for bits in 0..1 << 9 {
+    cells = cells_by_bits(bits, Cell(1, 2), 3, 3)
+    moved = Set.of(cells.map(cell => grid.cell_after(transform, cell)))
+    expect grid.lifted(cells).0.transformed(transform) == turned.lifted(moved).0
+  }
+}
+
+test "a position in a piece can be followed through a transform" {
+  (piece, _) = numbered(5, 4).lifted(Set.of([Cell(1, 1), Cell(3, 1), Cell(3, 2)]))
+  expect piece.cell_after(:rotate_clockwise, Cell(2, 0)) == Cell(1, 2)
+  expect piece.edge_after(:mirror_left_right, Cell(0, 0).edge(:west)) == Cell(2, 0).edge(:east)
+  expect piece.corner_after(:rotate_half, Corner(0, 0)) == Corner(3, 2)
 }
