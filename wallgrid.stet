@@ -18,4 +18,5 @@ part src/join
 part src/outline
 part src/reach
 part src/piece
+part src/put_down
 part src/lemmas
