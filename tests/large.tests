@@ -1,7 +1,8 @@
 // Grids far larger than the other tests draw, with seams that only partly agree.
+import random
 import wallgrid { Cell, Corner, Disagreement, Edge, Side, Transform }
-import ./drawing { Drawing, draw, slide }
-import ./samples { Arrow, speckled }
+import ./drawing { Drawing, Mark, cut_out, draw, slide }
+import ./samples { Arrow, cells_by_bits, speckled }
 
 // These two rules leave a mark wherever they're asked, and treat the two grids differently.
 
@@ -19,15 +20,19 @@ fn settled(existing: Drawing, incoming: Drawing) -> Drawing {
     both[(x, y)] = mark
     is_on_rim = x == first.0 or x == last.0 or y == first.1 or y == last.1
     if is_on_rim and existing.get((x, y)) is some(under) and under != mark {
-      both[(x, y)] = match (under, mark) {
-        (:arrow(_, _), :arrow(_, way)) => :arrow(2, way)
-        (:corner(ours), :corner(theirs)) => :corner(ours + theirs)
-        else => panic("a rim has only edges and corners")
-      }
+      both[(x, y)] = marked(under, mark)
     }
   }
 
   both
+}
+
+fn marked(under: Mark, mark: Mark) -> Mark {
+  match (under, mark) {
+    (:arrow(_, _), :arrow(_, way)) => :arrow(2, way)
+    (:corner(ours), :corner(theirs)) => :corner(ours + theirs)
+    else => panic("a rim has only edges and corners")
+  }
 }
 
 fn pastes_as_drawn(width: Size, height: Size, seed: u64) -> Bool {
@@ -55,6 +60,41 @@ fn joins_as_drawn(length: Size, depth: Size, side: Side, seed: u64) -> Bool {
   draw(grid.joined(other, side, mark_edge, mark_corner)) == expected
 }
 
+// The cells have to be in a square of this length. A mark is on the seam unless the piece has all
+// eight points around it.
+fn puts_down_as_drawn(cells: Set<Cell>, length: Size, seed: u64) -> Bool {
+  var grid = speckled(length + 2, length + 1, seed)
+  source = speckled(length, length, seed +% 3)
+  laid = slide(cut_out(draw(source), cells), 2, 1)
+  var expected = draw(grid), differences = 0
+  for (x, y), mark in laid {
+    is_inside = every dx in -1..=1, dy in -1..=1 { laid.has((x + dx, y + dy)) }
+    if not is_inside and expected[(x, y)] != mark {
+      expected[(x, y)] = marked(expected[(x, y)], mark)
+      differences += 1
+    } else {
+      expected[(x, y)] = mark
+    }
+  }
+
+  (piece, at) = source.lifted(cells)
+  var edges = 0, corners = 0
+  grid.put_down(
+    piece,
+    Cell(at.x + 2, at.y + 1),
+    seam => {
+      edges += 1
+      mark_edge(seam)
+    },
+    seam => {
+      corners += 1
+      mark_corner(seam)
+    },
+  )
+
+  draw(grid) == expected and edges + corners == differences
+}
+
 type Length = Int where 0 <= it <= 24
 
 test "a paste settles its seam as a drawing does" (width: Length, height: Length, seed: u64) {
@@ -68,6 +108,19 @@ test "a join settles its seam as a drawing does" (
   seed: u64,
 ) {
   expect joins_as_drawn(length, depth, side, seed)
+}
+
+test "every piece of a 3 by 3 grid goes down as its drawing does" {
+  for bits in 0..1 << 9 {
+    expect puts_down_as_drawn(cells_by_bits(bits, Cell(0, 0), 3, 3), 3, u64(bits))
+  }
+}
+
+test "a ragged piece goes down as its drawing does" (length: Length, seed: u64) {
+  var rng = random.new(seed)
+  density = rng.below(101)
+  cells = speckled(length, length, seed).cells().filter(_ => rng.below(100) < density)
+  expect puts_down_as_drawn(Set.of(cells), length, seed)
 }
 
 test "a paste settles all of a long seam" {

@@ -1,13 +1,13 @@
-// The rules of a seam that `paste` and `joined` have in common.
+// The rules of a seam that `paste`, `joined` and `put_down` have in common.
 import wallgrid {
   Cell, Conflict, Corner, Disagreement, Edge, EdgeValue, Flow, Grid, Side, refuse_corner,
   refuse_edge,
 }
 import ./samples { Sample, numbered }
 
-type Call = paste | join(Side)
+type Call = paste | put_down | join(Side)
 
-fn each_call() -> Call { each(:paste, :join(each(Side.all))) }
+fn each_call() -> Call { each(:paste, :put_down, :join(each(Side.all))) }
 
 // Makes two grids of the same size meet, along one side or around the whole rim.
 fn meet<C: Owned + Copy, E: EdgeValue + Equal, K: Owned + Copy + Equal, F>(
@@ -20,6 +20,11 @@ fn meet<C: Owned + Copy, E: EdgeValue + Equal, K: Owned + Copy + Equal, F>(
   match call {
     :paste => {
       existing.paste(incoming, Cell(0, 0), edge_rule, corner_rule)
+      existing
+    }
+    :put_down => {
+      (piece, at) = incoming.lifted(Set.of(incoming.cells()))
+      existing.put_down(piece, at, edge_rule, corner_rule)
       existing
     }
     :join(side) => existing.joined(incoming, side, edge_rule, corner_rule)
@@ -56,7 +61,7 @@ fn meet_with_referee(call: Call) -> Sample {
 
 test "rules are asked about all the edges before any corner, until one of them fails" {
   call = each_call()
-  (edges, corners) = if call == :paste { (12, 12) } else { (3, 4) }
+  (edges, corners) = if call is :join(_) { (3, 4) } else { (12, 12) }
   all = List.filled(edges, Question.edge) + List.filled(corners, Question.corner)
   patience = each(0..=all.size)
   with Referee = Impatient { patience } {
@@ -102,7 +107,12 @@ test "0.0 agrees with -0.0, and the existing one stays" {
 test "a NaN disagrees even with itself" {
   call = each_call()
   met = meet(call, field(0.0 / 0.0), field(0.0 / 0.0), _ => Flow { outward: 1.0 }, _ => 1.0)
-  (edges, corners) = if call == :paste { (4, 4) } else { (1, 2) }
+  (edges, corners) = if call is :join(_) { (1, 2) } else { (4, 4) }
   expect met.edges().count(edge => met.edge(edge)?.outward.abs() == 1.0) == edges
   expect met.corners().count(corner => met.corner(corner) == 1.0) == corners
+}
+
+test "two optionals that both say \"no data\" agree" {
+  blank = Grid<Int, Flow?, F64?>.filled(1, 1, 0, none, none)
+  expect meet(each_call(), blank, blank, refuse_edge, refuse_corner) succeeds
 }
