@@ -20,3 +20,4 @@ part src/reach
 part src/piece
 part src/put_down
 part src/lemmas
+part src/piece_lemmas
