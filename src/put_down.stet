@@ -13,20 +13,88 @@ pub fn Grid.put_down<C: Owned + Copy, E: EdgeValue + Equal, K: Owned + Copy + Eq
   edge_rule: fn(Disagreement<Edge, E>) -> E fails F,
   corner_rule: fn(Disagreement<Corner, K>) -> K fails F,
 ) fails OutOfBounds | F {
+  spec fits = every cell: Cell {
+    if piece.has_cell(cell) {
+      0 <= at.x + cell.x < old @width and 0 <= at.y + cell.y < old @height
+    }
+  }
+
+  claim never panics
+  claim if not fits { fails }
+  claim if fits and fails and piece.is_whole() and piece.is_snug() {
+    (old self).refuses(piece, at, edge_rule, corner_rule)
+  }
+
+  claim if fails { identical(self, old self) }
+  claim @width == old @width and @height == old @height
+  claim if succeeds {
+    every cell: Cell { @is_put_cell(old self, piece, at, cell) }
+  }
+
+  claim if succeeds and piece.is_whole() {
+    every edge: Edge { @is_put_edge(old self, piece, at, edge) }
+  }
+
+  claim if succeeds and piece.is_whole() {
+    every corner: Corner { @is_put_corner(old self, piece, at, corner) }
+  }
+
+  claim if succeeds and piece.is_whole() {
+    every edge: Edge {
+      if piece.is_entered_by(at, edge) {
+        is_settled(@edge(edge), edge, (old self).edge(edge), piece.placed_edge(at, edge), edge_rule)
+      }
+    }
+  }
+
+  claim if succeeds and piece.is_whole() {
+    every corner: Corner {
+      if piece.has_seam_corner(at, corner) {
+        is_settled(
+          @corner(corner),
+          corner,
+          (old self).corner(corner),
+          piece.placed_corner(at, corner),
+          corner_rule,
+        )
+      }
+    }
+  }
+
   // An empty piece has no cell that could fall outside, so it goes anywhere.
   if piece.width == 0 { return }
+  proof a_snug_piece_fits_if_its_cells_do(self, piece, at)
   if not @has_room(at, piece.width, piece.height) { fail @out_of_bounds() }
 
   // From here on it's a paste, whose seam follows the piece's outline.
   patch = @patch_for(piece, at)
-  rim = outline(piece.cells())
-  seam = @settle(patch, at, seam_edges(rim, at), seam_corners(rim, at), edge_rule, corner_rule)
+  edges = piece.seam_edges(at)
+  corners = ends(edges)
+  proof seam_corners_end_seam_edges(piece, at, edges)
+  proof a_patch_offers_the_piece(self, piece, at, patch)
+  prove every edge in edges { @has_edge(edge) }
+  prove every corner: Corner { corners.has(corner) == piece.has_seam_corner(at, corner) }
+  prove every corner in corners { @has_corner(corner) }
+  seam = @settle(patch, at, edges, corners, edge_rule, corner_rule)
+  spec before = self
   @overwrite(patch, at)
+  spec unstitched = self
+  prove every (edge, _) in seam.edges { piece.is_entered_by(at, edge) }
+  prove every (edge, _) in seam.edges { @has_edge(edge) }
+  prove every (corner, _) in seam.corners {
+    @has_corner(corner) and piece.has_seam_corner(at, corner)
+  }
+
+  prove seam.has_distinct_edges() and seam.has_distinct_corners()
   @stitch(seam, Cell(0, 0))
+  proof only_the_piece_is_put_down(before, unstitched, self, piece, at, patch, seam)
 }
 
 // The piece's whole rectangle, with this grid's values wherever the piece has none.
 fn Grid.patch_for(self, piece: Piece<C, E, K>, at: Cell) -> Grid<C, E, K> {
+  claim if @has_room(at, piece.width, piece.height) { @has_patch(piece, at, result) }
+
+  proof edge_value_laws<E>()
   Grid.filled_by(
     piece.width,
     piece.height,
@@ -36,27 +104,193 @@ fn Grid.patch_for(self, piece: Piece<C, E, K>, at: Cell) -> Grid<C, E, K> {
   )
 }
 
-// These two list the seam of a piece that has this outline and is placed at `at`. For a full
-// rectangle they keep the order of `rim_edges` and `rim_corners`, so that a rule can't tell it from
-// a paste.
+// These two list a seam. For a full rectangle they keep the order of `rim_edges` and `rim_corners`,
+// so that a rule can't tell it from a paste.
 
-fn seam_edges(rim: [Edge], at: Cell) -> List<Edge> {
+// The edges around this piece when it's placed at `at`, each once and looking in.
+fn Piece.seam_edges(self, at: Cell) -> List<Edge> {
+  claim every edge in result { @is_entered_by(at, edge) }
+  claim every edge: Edge {
+    if @is_entered_by(at, edge) { result.has(edge) }
+  }
+
+  claim has_no_repeats(result)
+
+  cells = @cells()
+  rim = outline(cells)
   var edges = List<Edge>()
-  for side in [Side.north, Side.west, Side.south, Side.east] {
+  for done, side in [Side.north, Side.west, Side.south, Side.east] {
+    invariant has_no_repeats(edges)
+    invariant every edge: Edge {
+      edges.has(edge)
+        == (rim.has(edge)
+          and ((done > 0 and edge.side == :north)
+            or (done > 1 and edge.side == :west)
+            or (done > 2 and edge.side == :south)
+            or (done > 3 and edge.side == :east)))
+    }
+
     edges += rim.filter(edge => edge.side == side)
   }
 
-  edges.map(edge => edge.opposite().shifted(at.x, at.y))
+  prove every edge: Edge {
+    edges.has(edge) == (@has_cell(edge.cell) and @cells_along(Cell(0, 0), edge) == 1)
+  } by {
+    prove edges.has(edge) == is_on_outline(cells, edge)
+    prove if @has_cell(edge.cell) {
+      is_on_outline(cells, edge) == not cells.has(edge.opposite().cell)
+    }
+  }
+
+  seam = edges.map(edge => edge.opposite().shifted(at.x, at.y))
+
+  prove every edge: Edge {
+    if @is_entered_by(at, edge) { seam.has(edge) }
+  } by {
+    spec outward = Cell(edge.cell.x - at.x + edge.side.dx, edge.cell.y - at.y + edge.side.dy)
+      .edge(edge.side.opposite())
+    prove edges.has(outward)
+  }
+
+  seam
 }
 
-fn seam_corners(rim: [Edge], at: Cell) -> List<Corner> {
+// The corners at the ends of these edges, each once.
+fn ends(edges: [Edge]) -> List<Corner> {
+  claim every corner: Corner {
+    result.has(corner) == any edge in edges { is_end_of(edge, corner) }
+  }
+
+  claim result.all_distinct(corner => corner)
+
   var corners = Set<Corner>()
-  for side in Side.all {
-    for edge in rim.filter(each => each.side == side) {
+  for done, side in [Side.south, Side.west, Side.north, Side.east] {
+    invariant every corner in corners {
+      any edge in edges { is_end_of(edge, corner) }
+    }
+
+    invariant every edge in edges {
+      every corner: Corner {
+        if is_end_of(edge, corner)
+            and ((done > 0 and edge.side == :south)
+              or (done > 1 and edge.side == :west)
+              or (done > 2 and edge.side == :north)
+              or (done > 3 and edge.side == :east)) {
+          corners.has(corner)
+        }
+      }
+    }
+
+    spec before = corners
+    for seen, edge in edges {
+      invariant every corner in corners {
+        any other in edges { is_end_of(other, corner) }
+      }
+
+      invariant every corner in before { corners.has(corner) }
+      invariant every i in 0..seen {
+        every corner: Corner {
+          if edges[i].side == side and is_end_of(edges[i], corner) { corners.has(corner) }
+        }
+      }
+
+      if edge.side != side { continue }
       (start, end) = (edge.start(), edge.end())
+      prove every corner: Corner {
+        is_end_of(edge, corner) == (corner == start or corner == end)
+      }
+
       corners.extend(if side is :north | :east { [start, end] } else { [end, start] })
     }
   }
 
-  corners.map(corner => corner.shifted(at.x, at.y))
+  corners.into_list()
+}
+
+// The rest of this file is the terms that the claims about putting down use.
+
+// These three say that a position has the piece's value if only the piece's cells touch it, and the
+// value that it had before if none of them does.
+
+pub spec fn Grid.is_put_cell(
+  self,
+  before: Grid<C, E, K>,
+  piece: Piece<C, E, K>,
+  at: Cell,
+  cell: Cell,
+) -> Bool {
+  (x, y) = (cell.x - at.x, cell.y - at.y)
+  identical(
+    @cell(cell),
+    if piece.covers(x, y) { piece.cell(Cell(x, y)) } else { before.cell(cell) },
+  )
+}
+
+pub spec fn Grid.is_put_edge(
+  self,
+  before: Grid<C, E, K>,
+  piece: Piece<C, E, K>,
+  at: Cell,
+  edge: Edge,
+) -> Bool {
+  match piece.cells_along(at, edge) {
+    0 => identical(@edge(edge), before.edge(edge))
+    2 => identical(@edge(edge), piece.placed_edge(at, edge))
+    else => true
+  }
+}
+
+pub spec fn Grid.is_put_corner(
+  self,
+  before: Grid<C, E, K>,
+  piece: Piece<C, E, K>,
+  at: Cell,
+  corner: Corner,
+) -> Bool {
+  match piece.cells_around(at, corner) {
+    0 => identical(@corner(corner), before.corner(corner))
+    4 => identical(@corner(corner), piece.placed_corner(at, corner))
+    else => true
+  }
+}
+
+// Whether a rule refuses some place on the seam where the piece differs from this grid.
+pub spec fn Grid.refuses<C: Owned + Copy, E: EdgeValue + Equal, K: Owned + Copy + Equal, F>(
+  self,
+  piece: Piece<C, E, K>,
+  at: Cell,
+  edge_rule: fn(Disagreement<Edge, E>) -> E fails F,
+  corner_rule: fn(Disagreement<Corner, K>) -> K fails F,
+) -> Bool {
+  (any edge: Edge {
+    piece.is_entered_by(at, edge)
+      and refusal(edge, @edge(edge), piece.placed_edge(at, edge), edge_rule) is not none
+  })
+    or any corner: Corner {
+      piece.has_seam_corner(at, corner)
+        and refusal(corner, @corner(corner), piece.placed_corner(at, corner), corner_rule)
+          is not none
+    }
+}
+
+// These four are about a position in the grid on which the piece is placed at `at`.
+
+// Whether the edge leads from a cell that isn't the piece's into one that is.
+pub spec fn Piece.is_entered_by(self, at: Cell, edge: Edge) -> Bool {
+  (x, y) = (edge.cell.x - at.x, edge.cell.y - at.y)
+  not @covers(x, y) and @covers(x + edge.side.dx, y + edge.side.dy)
+}
+
+pub spec fn Piece.has_seam_corner(self, at: Cell, corner: Corner) -> Bool {
+  0 < @cells_around(at, corner) < 4
+}
+
+pub spec fn Piece.placed_edge(self, at: Cell, edge: Edge) -> E? {
+  (x, y) = (edge.cell.x - at.x, edge.cell.y - at.y)
+  if -1 <= x <= @width and -1 <= y <= @height { @edge(Cell(x, y).edge(edge.side)) } else { none }
+}
+
+pub spec fn Piece.placed_corner(self, at: Cell, corner: Corner) -> K? {
+  (x, y) = (corner.x - at.x, corner.y - at.y)
+  if 0 <= x <= @width and 0 <= y <= @height { @corner(Corner(x, y)) } else { none }
 }
