@@ -1,8 +1,8 @@
 // Laws that span several calls. This file is only here for its proofs, and users can't import it.
 import ./wallgrid {
-  Cell, Corner, Disagreement, Edge, EdgeValue, Flow, Grid, Passage, Side, Transform,
+  Cell, Corner, Disagreement, Edge, EdgeValue, Flow, Grid, Passage, Piece, Side, Transform,
   edge_value_laws, keep_existing, outline, outline_loops, refuse_corner, refuse_edge,
-  same_values_same_grid,
+  same_values_same_grid, there_is_one_way_to_lift, turning_a_lift_gives_a_lift,
 }
 
 // Each cell of a grid has all of its edges and corners, and no edge dangles.
@@ -342,6 +342,35 @@ pub proof fn loops_have_no_gaps(region: Set<Cell>, index: Size, at: Size) {
   claim if outline_loops(region).get(index) is some(edges) and at < edges.size {
     edges[at].end() == edges[if at + 1 < edges.size { at + 1 } else { 0 }].start()
   }
+}
+
+// Lifting cells and then turning the piece is the same as turning the grid and then lifting them.
+pub fn lift_and_turn<C: Owned + Copy, E: EdgeValue, K: Owned + Copy>(
+  grid: Grid<C, E, K>,
+  cells: Set<Cell>,
+  moved: Set<Cell>,
+  transform: Transform,
+) -> (Piece<C, E, K>, Piece<C, E, K>) {
+  claim if succeeds and grid.moves_cells(transform, cells, moved) { identical(result.0, result.1) }
+
+  (piece, at) = grid.lifted(cells)
+  turned_piece = piece.transformed(transform)
+  turned = grid.transformed(transform)
+  (other, other_at) = turned.lifted(moved)
+
+  proof if grid.moves_cells(transform, cells, moved) {
+    turning_a_lift_gives_a_lift(grid, cells, piece, at, transform, turned, moved, turned_piece)
+    there_is_one_way_to_lift(
+      turned,
+      moved,
+      turned_piece,
+      grid.rectangle_after(transform, at, piece.width, piece.height),
+      other,
+      other_at,
+    )
+  }
+
+  (turned_piece, other)
 }
 
 // An edge that's found in its place from one side is found there from the other.

@@ -21,3 +21,4 @@ part src/piece
 part src/put_down
 part src/lemmas
 part src/piece_lemmas
+part src/piece_laws

@@ -1,0 +1,187 @@
+// Lemmas for the laws about pieces in proved.stet, which need to see inside one.
+
+part of wallgrid
+
+// Whether `moved` is where this grid's `cells` end up.
+internal spec fn Grid.moves_cells(
+  self,
+  transform: Transform,
+  cells: Set<Cell>,
+  moved: Set<Cell>,
+) -> Bool {
+  every cell: Cell {
+    if @has_cell(cell) { moved.has(@cell_after(transform, cell)) == cells.has(cell) }
+  }
+}
+
+// The north-west cell of a rectangle in this grid, after a transform.
+internal spec fn Grid.rectangle_after(
+  self,
+  transform: Transform,
+  at: Cell,
+  width: Size,
+  height: Size,
+) -> Cell {
+  if not @has_room(at, width, height) { return at }
+  (x, y) = transform.point(at.x, at.y, @width - width, @height - height)
+  Cell(x, y)
+}
+
+// This is all that `Grid.transformed` claims.
+internal spec fn Grid.turns_into(self, transform: Transform, turned: Grid<C, E, K>) -> Bool {
+  turned.width == (if transform.transposes { @height } else { @width })
+    and turned.height == (if transform.transposes { @width } else { @height })
+    and (every cell: Cell {
+      if @has_cell(cell) {
+        identical(turned.cell(@cell_after(transform, cell)), @cell(cell))
+      }
+    })
+    and (every edge: Edge {
+      if @edge(edge) is some(value) {
+        identical(
+          turned.edge(@edge_after(transform, edge)),
+          some(if transform.is_mirroring() { value.mirrored() } else { value }),
+        )
+      }
+    })
+    and every corner: Corner {
+      if @has_corner(corner) {
+        identical(turned.corner(@corner_after(transform, corner)), @corner(corner))
+      }
+    }
+}
+
+internal proof fn turning_a_lift_gives_a_lift<C: Owned + Copy, E: EdgeValue, K: Owned + Copy>(
+  grid: Grid<C, E, K>,
+  cells: Set<Cell>,
+  piece: Piece<C, E, K>,
+  at: Cell,
+  transform: Transform,
+  turned: Grid<C, E, K>,
+  moved: Set<Cell>,
+  turned_piece: Piece<C, E, K>,
+) {
+  require grid.is_lifted_as(cells, piece, at), piece.is_whole()
+  require grid.turns_into(transform, turned), grid.moves_cells(transform, cells, moved)
+  require every cell in moved { turned.has_cell(cell) }
+  require piece.values.turns_into(transform, turned_piece.values),
+    turned_piece.is_whole(),
+    turned_piece.is_snug()
+
+  spec to = grid.rectangle_after(transform, at, piece.width, piece.height)
+
+  claim turned.is_lifted_as(moved, turned_piece, to)
+
+  spec back = transform.inverse()
+  prove turned.has_room(to, turned_piece.width, turned_piece.height)
+  prove every cell: Cell { turned.lifts_cell(moved, turned_piece, to, cell) } by {
+    if 0 <= to.x + cell.x < turned.width and 0 <= to.y + cell.y < turned.height {
+      spec local = turned_piece.cell_after(back, cell)
+      spec source = local.shifted(at.x, at.y)
+      prove piece.cell_after(transform, local) == cell
+      prove grid.cell_after(transform, source) == cell.shifted(to.x, to.y)
+      prove grid.has_cell(source)
+        and piece.values.has_cell(local) == turned_piece.values.has_cell(cell)
+      prove grid.lifts_cell(cells, piece, at, local)
+      prove identical(turned_piece.cell(cell), piece.cell(local))
+      prove moved.has(cell.shifted(to.x, to.y)) == cells.has(source)
+      prove identical(turned.cell(cell.shifted(to.x, to.y)), grid.cell(source))
+    }
+  }
+
+  prove every edge: Edge { turned.lifts_edge(turned_piece, to, edge) } by {
+    prove turned_piece.has_edge(edge) == (turned_piece.cells_along(Cell(0, 0), edge) > 0)
+    if turned_piece.has_edge(edge) {
+      spec local = turned_piece.edge_after(back, edge)
+      spec source = local.shifted(at.x, at.y)
+      prove piece.edge_after(transform, local) == edge and piece.values.has_edge(local)
+      prove grid.edge_after(transform, source) == edge.shifted(to.x, to.y)
+      prove grid.has_edge(source) and piece.has_edge(local)
+      prove grid.lifts_edge(piece, at, local)
+      prove identical(piece.edge(local), grid.edge(source))
+      prove identical(turned_piece.edge(edge), turned.edge(edge.shifted(to.x, to.y)))
+    }
+  }
+
+  prove every corner: Corner { turned.lifts_corner(turned_piece, to, corner) } by {
+    prove turned_piece.has_corner(corner) == (turned_piece.cells_around(Cell(0, 0), corner) > 0)
+    if turned_piece.has_corner(corner) {
+      spec local = turned_piece.corner_after(back, corner)
+      spec source = local.shifted(at.x, at.y)
+      prove piece.corner_after(transform, local) == corner and piece.values.has_corner(local)
+      prove grid.corner_after(transform, source) == corner.shifted(to.x, to.y)
+      prove grid.has_corner(source) and piece.has_corner(local)
+      prove grid.lifts_corner(piece, at, local)
+      prove identical(piece.corner(local), grid.corner(source))
+      prove identical(turned_piece.corner(corner), turned.corner(corner.shifted(to.x, to.y)))
+    }
+  }
+
+  a_snug_piece_bounds_its_cells(turned, moved, turned_piece, to)
+}
+
+proof fn a_snug_piece_bounds_its_cells<C: Owned + Copy, E: EdgeValue, K: Owned + Copy>(
+  grid: Grid<C, E, K>,
+  cells: Set<Cell>,
+  piece: Piece<C, E, K>,
+  at: Cell,
+) {
+  require grid.has_room(at, piece.width, piece.height), piece.is_snug()
+  require every cell in cells { grid.has_cell(cell) }
+  require every cell: Cell { grid.lifts_cell(cells, piece, at, cell) }
+  claim is_bounded_by(cells, at, piece.width, piece.height)
+
+  prove every cell in cells {
+    0 <= cell.x - at.x < piece.width and 0 <= cell.y - at.y < piece.height
+  } by {
+    prove grid.lifts_cell(cells, piece, at, cell.shifted(-at.x, -at.y))
+  }
+
+  prove every cell: Cell {
+    if piece.has_cell(cell) { cells.has(cell.shifted(at.x, at.y)) }
+  } by {
+    prove grid.lifts_cell(cells, piece, at, cell)
+  }
+
+  if piece.width > 0 or piece.height > 0 {
+    prove any cell: Cell { piece.touches(:north, cell) }
+    prove any cell: Cell { piece.touches(:east, cell) }
+    prove any cell: Cell { piece.touches(:south, cell) }
+    prove any cell: Cell { piece.touches(:west, cell) }
+  }
+}
+
+internal proof fn there_is_one_way_to_lift<C: Owned + Copy, E: EdgeValue, K: Owned + Copy>(
+  grid: Grid<C, E, K>,
+  cells: Set<Cell>,
+  a: Piece<C, E, K>,
+  a_at: Cell,
+  b: Piece<C, E, K>,
+  b_at: Cell,
+) {
+  require grid.is_lifted_as(cells, a, a_at), grid.is_lifted_as(cells, b, b_at)
+  claim identical(a, b)
+
+  prove a.width == b.width and a.height == b.height and (a.width == 0 or a_at == b_at)
+  prove every cell: Cell { a.values.same_cell(b.values, cell) } by {
+    prove grid.lifts_cell(cells, a, a_at, cell) and grid.lifts_cell(cells, b, b_at, cell)
+  }
+
+  prove every x in -2..=a.width + 1, y in -2..=a.height + 1 {
+    a.covers(x, y) == b.covers(x, y)
+  } by {
+    prove a.values.same_cell(b.values, Cell(x, y))
+  }
+
+  prove every edge: Edge { a.values.same_edge(b.values, edge) } by {
+    prove grid.lifts_edge(a, a_at, edge) and grid.lifts_edge(b, b_at, edge)
+    prove a.cells_along(Cell(0, 0), edge) == b.cells_along(Cell(0, 0), edge)
+  }
+
+  prove every corner: Corner { a.values.same_corner(b.values, corner) } by {
+    prove grid.lifts_corner(a, a_at, corner) and grid.lifts_corner(b, b_at, corner)
+    prove a.cells_around(Cell(0, 0), corner) == b.cells_around(Cell(0, 0), corner)
+  }
+
+  same_values_same_grid(a.values, b.values)
+}
