@@ -1,8 +1,9 @@
 // Laws that span several calls. This file is only here for its proofs, and users can't import it.
 import ./wallgrid {
   Cell, Corner, Disagreement, Edge, EdgeValue, Flow, Grid, Passage, Piece, Side, Transform,
-  edge_value_laws, keep_existing, outline, outline_loops, refuse_corner, refuse_edge,
-  same_values_same_grid, there_is_one_way_to_lift, turning_a_lift_gives_a_lift,
+  a_full_rectangle_is_its_crop, edge_value_laws, keep_existing, outline, outline_loops,
+  refuse_corner, refuse_edge, same_values_same_grid, there_is_one_way_to_lift,
+  turning_a_lift_gives_a_lift,
 }
 
 // Each cell of a grid has all of its edges and corners, and no edge dangles.
@@ -371,6 +372,64 @@ pub fn lift_and_turn<C: Owned + Copy, E: EdgeValue, K: Owned + Copy>(
   }
 
   (turned_piece, other)
+}
+
+// A piece that's a full rectangle is accepted wherever its crop is, and leaves the same grid.
+pub fn put_down_and_paste<C: Owned + Copy, E: EdgeValue + Equal, K: Owned + Copy + Equal, F>(
+  grid: Grid<C, E, K>,
+  source: Grid<C, E, K>,
+  cells: Set<Cell>,
+  at: Cell,
+  edge_rule: fn(Disagreement<Edge, E>) -> E fails F,
+  corner_rule: fn(Disagreement<Corner, K>) -> K fails F,
+) -> ProofOnly<Bool> {
+  claim if succeeds { result }
+
+  (piece, from) = source.lifted(cells)
+  patch = source.cropped(from, piece.width, piece.height)
+  if cells.is_empty() or not patch.cells().all(cell => piece.has_cell(cell)) {
+    return proof_only(true)
+  }
+
+  proof a_full_rectangle_is_its_crop(source, cells, piece, from, patch, at)
+  var put = copy grid, pasted = copy grid, is_put = true, is_pasted = true
+  put.put_down(piece, at, edge_rule, corner_rule) catch _ { is_put = false }
+  pasted.paste(patch, at, edge_rule, corner_rule) catch _ { is_pasted = false }
+
+  spec fits = 0 <= at.x <= grid.width - patch.width and 0 <= at.y <= grid.height - patch.height
+  prove piece.has_cell(Cell(0, 0)) and piece.has_cell(Cell(piece.width - 1, piece.height - 1))
+  prove if is_put { fits }
+  prove if is_put { is_pasted }
+  prove if is_pasted { is_put }
+  proof if is_put {
+    prove every cell: Cell { put.same_cell(pasted, cell) } by {
+      prove put.is_put_cell(grid, piece, at, cell) and pasted.is_pasted_cell(grid, patch, at, cell)
+    }
+
+    prove every edge: Edge {
+      if piece.is_entered_by(at, edge) { identical(put.edge(edge), pasted.edge(edge)) }
+    }
+
+    prove every edge: Edge {
+      if put.has_edge(edge) { put.same_edge(pasted, edge) }
+    } by {
+      prove put.is_put_edge(grid, piece, at, edge)
+      prove patch.has_rim_edge(at, edge) or pasted.is_pasted_edge(grid, patch, at, edge)
+      if patch.has_rim_edge(at, edge) {
+        prove piece.is_entered_by(at, edge) or piece.is_entered_by(at, edge.opposite())
+        shown_from_both_sides(pasted, put, Cell(0, 0), edge)
+      }
+    }
+
+    prove every corner: Corner { put.same_corner(pasted, corner) } by {
+      prove put.is_put_corner(grid, piece, at, corner)
+      prove patch.has_rim_corner(at, corner) or pasted.is_pasted_corner(grid, patch, at, corner)
+    }
+
+    same_values_same_grid(put, pasted)
+  }
+
+  proof_only(is_put == is_pasted and identical(put, pasted))
 }
 
 // An edge that's found in its place from one side is found there from the other.

@@ -185,3 +185,53 @@ internal proof fn there_is_one_way_to_lift<C: Owned + Copy, E: EdgeValue, K: Own
 
   same_values_same_grid(a.values, b.values)
 }
+
+// They have the same values and the same seam, wherever they're placed.
+internal proof fn a_full_rectangle_is_its_crop<C: Owned + Copy, E: EdgeValue, K: Owned + Copy>(
+  grid: Grid<C, E, K>,
+  cells: Set<Cell>,
+  piece: Piece<C, E, K>,
+  from: Cell,
+  patch: Grid<C, E, K>,
+  at: Cell,
+) {
+  require grid.is_lifted_as(cells, piece, from)
+  require patch.width == piece.width > 0, patch.height == piece.height > 0
+  require every cell: Cell { piece.has_cell(cell) == patch.has_cell(cell) }
+  require every cell: Cell { grid.shows_cell(patch, from, cell) }
+  require every edge: Edge { grid.shows_edge(patch, from, edge) }
+  require every corner: Corner { grid.shows_corner(patch, from, corner) }
+  claim every cell: Cell { identical(piece.cell(cell), patch.cell(cell)) } by {
+    prove grid.lifts_cell(cells, piece, from, cell) and grid.shows_cell(patch, from, cell)
+  }
+
+  claim every edge: Edge {
+    identical(piece.placed_edge(at, edge), patch.shifted_edge(edge, -at.x, -at.y))
+  }
+
+  claim every corner: Corner {
+    identical(piece.placed_corner(at, corner), patch.shifted_corner(corner, -at.x, -at.y))
+  }
+
+  claim every edge: Edge {
+    piece.is_entered_by(at, edge) == patch.is_entered_by(at, edge)
+  }
+
+  claim every edge: Edge {
+    (piece.cells_along(at, edge) == 1) == patch.has_rim_edge(at, edge)
+  }
+
+  claim every corner: Corner {
+    piece.has_seam_corner(at, corner) == patch.has_rim_corner(at, corner)
+  }
+
+  prove every edge: Edge { identical(piece.edge(edge), patch.edge(edge)) } by {
+    prove grid.lifts_edge(piece, from, edge) and grid.shows_edge(patch, from, edge)
+    prove (piece.cells_along(Cell(0, 0), edge) > 0) == patch.has_edge(edge)
+  }
+
+  prove every corner: Corner { identical(piece.corner(corner), patch.corner(corner)) } by {
+    prove grid.lifts_corner(piece, from, corner) and grid.shows_corner(patch, from, corner)
+    prove (piece.cells_around(Cell(0, 0), corner) > 0) == patch.has_corner(corner)
+  }
+}
