@@ -322,6 +322,17 @@ pub fn paste_and_join_floats<F>(
   grid.joined(other, side, edge_rule, corner_rule)
 }
 
+// This does the same for `put_down`.
+pub fn put_down_floats<F>(
+  edit grid: Grid<F64, Flow, F64>,
+  piece: Piece<F64, Flow, F64>,
+  at: Cell,
+  edge_rule: fn(Disagreement<Edge, Flow>) -> Flow fails F,
+  corner_rule: fn(Disagreement<Corner, F64>) -> F64 fails F,
+) {
+  grid.put_down(piece, at, edge_rule, corner_rule)
+}
+
 // The edge between two cells is listed, from one side, exactly if one of them is in the region.
 pub proof fn outlines_separate_inside_from_outside(
   region: Set<Cell>,
