@@ -79,8 +79,15 @@ fn main() {
   town.paste(town.cropped(Cell(0, 0), 1, 1), Cell(1, 1), seam => seam.incoming, keep_existing)
   both = town.joined(town.transformed(:mirror_left_right), :east, keep_existing, refuse_corner)
   Console.print("{outline_loops(both.region(name => name == "park")).size}")
+
+  (street, at) = town.lifted(town.reachable(Cell(0, 0), edge => edge.way.leaving > 0))
+  town.put_down(street.transformed(:mirror_left_right), at, keep_existing, keep_existing)
+  Console.print("{town.cell(Cell(1, 0)) else "nothing"}")
 }
 STET
 stet release >report 2>&1 || { cat report; exit 1; }
-parks=$(out/main)
-[ "$parks" = 3 ] || { echo "expected 3 parks, and found $parks"; exit 1; }
+out/main >found
+diff - found <<EXPECTED
+3
+park
+EXPECTED
