@@ -1,5 +1,5 @@
 # wallgrid
-A Stet package for floor plans, mazes and flow simulations. It's a grid of square cells that stores one type on its cells, another on its edges and a third on its corners, and keeps all three aligned through cropping, rotation, mirroring, pasting and joining.
+A Stet package for floor plans, mazes and flow simulations. It's a grid of square cells that stores one type on its cells, another on its edges and a third on its corners, and keeps all three aligned through cropping, rotation, mirroring, pasting and joining. A room of any shape can be picked out, lifted, turned and put down.
 
 Add it to your project with `stet add PATH/TO/THIS/FOLDER acme/wallgrid`, using any scope that you like in place of `acme`.
 
@@ -44,6 +44,39 @@ demo/main.stet is a longer program, which draws its plans as text.
 
 Reading or setting a value takes constant time. The other calls take time in proportion to the grid that they make or list, the patch or the region.
 
+## Pieces
+A `Piece` is a copy of any set of a grid's cells, with the four edges and four corners of each, and nothing else. It may have holes or separate parts.
+
+```stet
+import acme/wallgrid { Cell, Grid, Passage, keep_existing, use_incoming }
+
+fn main() {
+  var plan = Grid.filled(5, 2, "hall", Passage.wall, false)
+  plan.set_cell(Cell(0, 0), "study")
+  plan.set_edge(Cell(0, 1).edge(:north), :open)
+  plan.set_edge(Cell(0, 1).edge(:east), :open)
+
+  // The walls enclose an L. Put its mirror image three cells to the east.
+  cells = plan.reachable(Cell(0, 0), passage => passage.can_leave)
+  (room, at) = plan.lifted(cells)
+  mirrored = room.transformed(:mirror_left_right)
+  plan.put_down(mirrored, Cell(at.x + 3, at.y), use_incoming, keep_existing)
+  Console.print("{plan.cell(Cell(4, 0)) == "study"}")  // true
+}
+```
+
+| Call | What it does |
+|-|-|
+| `grid.reachable(start, can_cross)` | Returns the `Set<Cell>` that can be reached from `start`, which is included. The test gets an edge's value as it's seen from the cell being left. Steps are never diagonal, and never leave the grid. It fails with `OutOfBounds` if `start` is outside. |
+| `grid.lifted(cells)` | Returns the piece, and where the north-west cell of its rectangle lay in the grid. No cells give a piece with no width or height, and `Cell(0, 0)`. It fails with `OutOfBounds` if a cell is outside. |
+| `piece.width`, `piece.height` | The size of the smallest rectangle that holds it. Its positions count from that rectangle's north-west cell. |
+| `piece.cells()` | Returns its `Set<Cell>`, ready for `outline`. |
+| `piece.cell(at)`, `edge(at)`, `corner(at)` | Return a value, or none if it belongs to none of the piece's cells. |
+| `piece.transformed(how)`, `cell_after`, `edge_after`, `corner_after` | Work as they do on a grid. |
+| `grid.put_down(piece, at, edge_rule, corner_rule)` | Overwrites the piece's cells in place, with each edge between two of them and each corner between four. Its other edges and corners are the seam, around holes too. `at` is for its rectangle's north-west cell. It fails with `OutOfBounds` if a cell would fall outside, so an empty piece goes anywhere. |
+
+Pieces with the same shape and values are equal, wherever they came from. `reachable` takes time in proportion to the cells that it reaches, and the other calls at most in proportion to the piece's rectangle, however large the grid is.
+
 ## Edge values
 `Bool` (a wall), `Passage` (a wall, an opening or a one-way door), `Flow` (an F64), `Undirected<T>` (a cost, a material or anything else with no direction) and optionals of them are ready to use. For a type of your own, say how it looks from the other side:
 
@@ -65,7 +98,7 @@ Door is EdgeValue {
 `reversed` and `mirrored` each have to undo themselves, and their order mustn't matter. Your program's proofs check that for your type. A generic type that holds another edge value, say in a field `way: E`, has to pass the laws on with `spec fn keeps_laws(self) -> Bool { @way.keeps_laws() }`.
 
 ## Seams
-A rule is only called where the two grids differ. It gets a `Disagreement { at, existing, incoming }`, and returns the value that stays. Edges are seen from the existing grid, looking toward the incoming one, so a rule means the same on every side. A patch with no width or no height has no inside to look into, so its edges are seen looking east or south, as `filled` sees them.
+A rule is only called where the two grids, or the grid and the piece, differ. It gets a `Disagreement { at, existing, incoming }`, and returns the value that stays. Edges are seen from the existing grid, looking toward the incoming one or into the piece, so a rule means the same on every side. The grid's own border is part of a seam too. A patch with no width or no height has no inside to look into, so its edges are seen looking east or south, as `filled` sees them.
 
 Pass `keep_existing`, `use_incoming`, `refuse_edge` or `refuse_corner` (which fail with a `Conflict` that says where), or a closure such as `seam => seam.existing or seam.incoming`. If a rule fails, so does the call, and the grid is unchanged.
 
@@ -85,23 +118,32 @@ These hold for any size.
 - `filled` puts its values everywhere. `cells`, `edges`, `corners` and `border` list each of their positions once, and `region` has exactly the cells that match.
 - `outline` has exactly the edges with the region on one side only, each once.
 - `outline_loops` has those same edges, each once, in loops that are closed: each edge ends where the next one starts, and the last where the first does. No loop crosses between cells that only touch at a corner.
+- `reachable` has every cell that can be reached from the start, and no other. It always ends. It fails if the start is outside the grid, and otherwise only if the test can fail.
+- A lifted piece has exactly the chosen cells, with their edges and corners, in the smallest rectangle that holds them, and `lifted` says where that lay. It fails only if a cell is outside the grid. `cells` has exactly the piece's cells.
+- Lifting cells and then turning the piece gives the same piece as turning the grid and then lifting those cells. Each value ends up where `cell_after`, `edge_after` or `corner_after` says.
+- Putting a piece down changes nothing but its own cells and their edges and corners. Off the seam those have the piece's values, and on it what stays is decided as for a paste, looking into the piece. The call fails exactly when a cell would fall outside or a rule refuses a place that differs, and then changes nothing.
+- A piece that's a full rectangle is accepted exactly where its crop is, and leaves the same grid.
+- Picking out, lifting, turning and putting down never panic.
 - Reading, setting, listing, cropping, transforming, pasting, joining and outlining never panic, whatever position they're given. Nor does `filled`, for up to 2^56 corners.
 
 ### Where the proofs stop
-- They're made for a stand-in type, of which only its traits' laws are known, and whose equal values are identical. Pastes and joins are also proved for floats, where 0.0 equals -0.0 and a NaN equals nothing.
-- What they say of a rule's answers, or of `region`'s test, only covers a closure that has no effects and edits nothing.
+- They're made for a stand-in type, of which only its traits' laws are known, and whose equal values are identical. Pastes, joins and putting down are also proved for floats, where 0.0 equals -0.0 and a NaN equals nothing.
+- What they say of a rule's answers, or of `region`'s or `reachable`'s test, only covers a closure that has no effects and edits nothing.
+- What they say of putting down assumes that a piece has just its cells' edges and corners, in the smallest rectangle. That's proved of `lifted` and kept by `transformed`, which are the only ways to get one.
 - They assume that memory doesn't run out, and that your closures and your type's `reversed` and `mirrored` return. They don't say how long a call takes.
 - They don't rule out a panic in `filled_by`, or in arithmetic on positions, such as `neighbor`, `end` and `cell_after`.
 
 ## What's only tested
-- How often a rule is called, and in what order: once for each place that differs, edges before corners, and not again after a failure. It's proved of the step that `paste` and `joined` share that an edge's refusal wins over a corner's, but that they pass on that same failure is only tested.
+- How often a rule is called, and in what order: once for each place that differs, edges before corners, and not again after a failure. It's proved of the step that `paste`, `joined` and `put_down` share that an edge's refusal wins over a corner's, but that they pass on that same failure is only tested.
+- That a full rectangle's rules are asked in the same order as its crop's, that no rule is asked about a piece that overhangs, and which edges `reachable` asks about.
+- That `==` finds pieces with the same shape and values equal, wherever they came from.
 - What `OutOfBounds` and `LengthMismatch` hold, and each failure's message.
 - Rules that have effects, and the order in which `filled_by` asks for values and `edges` lists them.
 - That each `Passage` lets people through as its name says, that a `Bool` or an `Undirected` is the same from both sides, and that an optional is reversed and mirrored as its value is.
 - That the laws of an edge type are enforced in a program that imports this one, and that a program whose type keeps them can be released (test/importer.sh).
-- The running times given above, and only loosely: each kind of call is made on a million cells, within a limit that a quadratic one would miss (test/large.sh).
+- The running times given above, and only loosely: each kind of call is made on a million cells, within a limit that a quadratic one would miss (test/large.sh). A piece of a million cells is picked out and moved in under ten seconds, and so is a small one, 10,000 times, in a grid of that size (test/large_pieces.sh).
 
-Crops, transforms, pastes and joins are also compared with a plain drawing (tests/drawing.tests), and outlines with a plain model.
+Crops, transforms, pastes, joins and pieces are also compared with a plain drawing (tests/drawing.tests), and outlines and picking out with plain models.
 
 ## What's checked at run time
 A size that's negative or too large panics, and so does a position that would overflow an Int, as in `Cell(Int.max_value(), 0).neighbor(:east)`.
