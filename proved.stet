@@ -356,6 +356,18 @@ pub proof fn loops_have_no_gaps(region: Set<Cell>, index: Size, at: Size) {
   }
 }
 
+// A piece can be asked about any position, however far away.
+pub fn read_piece<C: Owned + Copy, E: EdgeValue, K: Owned + Copy>(
+  piece: Piece<C, E, K>,
+  cell: Cell,
+  edge: Edge,
+  corner: Corner,
+) -> (C?, E?, K?) {
+  claim never panics
+
+  (piece.cell(cell), piece.edge(edge), piece.corner(corner))
+}
+
 // Lifting cells and then turning the piece is the same as turning the grid and then lifting them.
 pub fn lift_and_turn<C: Owned + Copy, E: EdgeValue, K: Owned + Copy>(
   grid: Grid<C, E, K>,
