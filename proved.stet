@@ -420,14 +420,11 @@ pub fn put_down_and_paste<C: Owned + Copy, E: EdgeValue + Equal, K: Owned + Copy
   pasted.paste(patch, at, edge_rule, corner_rule) catch _ { is_pasted = false }
 
   spec fits = 0 <= at.x <= grid.width - patch.width and 0 <= at.y <= grid.height - patch.height
-  prove piece.has_cell(Cell(0, 0)) and piece.has_cell(Cell(piece.width - 1, piece.height - 1))
   prove if is_put { fits }
   prove if is_put { is_pasted }
   prove if is_pasted { is_put }
   proof if is_put {
-    prove every cell: Cell { put.same_cell(pasted, cell) } by {
-      prove put.is_put_cell(grid, piece, at, cell) and pasted.is_pasted_cell(grid, patch, at, cell)
-    }
+    prove every cell: Cell { put.same_cell(pasted, cell) }
 
     prove every edge: Edge {
       if piece.is_entered_by(at, edge) { identical(put.edge(edge), pasted.edge(edge)) }
@@ -436,17 +433,7 @@ pub fn put_down_and_paste<C: Owned + Copy, E: EdgeValue + Equal, K: Owned + Copy
     prove every edge: Edge {
       if put.has_edge(edge) { put.same_edge(pasted, edge) }
     } by {
-      prove put.is_put_edge(grid, piece, at, edge)
-      prove patch.has_rim_edge(at, edge) or pasted.is_pasted_edge(grid, patch, at, edge)
-      if patch.has_rim_edge(at, edge) {
-        prove piece.is_entered_by(at, edge) or piece.is_entered_by(at, edge.opposite())
-        shown_from_both_sides(pasted, put, Cell(0, 0), edge)
-      }
-    }
-
-    prove every corner: Corner { put.same_corner(pasted, corner) } by {
-      prove put.is_put_corner(grid, piece, at, corner)
-      prove patch.has_rim_corner(at, corner) or pasted.is_pasted_corner(grid, patch, at, corner)
+      if patch.has_rim_edge(at, edge) { shown_from_both_sides(pasted, put, Cell(0, 0), edge) }
     }
 
     same_values_same_grid(put, pasted)

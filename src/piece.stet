@@ -52,15 +52,7 @@ fn bounds(cells: Set<Cell>) -> (Cell, Size, Size) {
 
   var first = cells.key_at(0), last = first
   for cell in cells {
-    invariant every done in cells {
-      _rest.has(done) or (first.x <= done.x <= last.x and first.y <= done.y <= last.y)
-    }
-
     invariant first.x <= last.x and first.y <= last.y
-    invariant any one in cells { one.x == first.x }
-    invariant any one in cells { one.y == first.y }
-    invariant any one in cells { one.x == last.x }
-    invariant any one in cells { one.y == last.y }
 
     first = Cell(min(first.x, cell.x), min(first.y, cell.y))
     last = Cell(max(last.x, cell.x), max(last.y, cell.y))

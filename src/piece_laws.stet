@@ -80,40 +80,29 @@ internal proof fn turning_a_lift_gives_a_lift<C: Owned + Copy, E: EdgeValue, K: 
       spec source = local.shifted(at.x, at.y)
       prove piece.cell_after(transform, local) == cell
       prove grid.cell_after(transform, source) == cell.shifted(to.x, to.y)
-      prove grid.has_cell(source)
-        and piece.values.has_cell(local) == turned_piece.values.has_cell(cell)
       prove grid.lifts_cell(cells, piece, at, local)
-      prove identical(turned_piece.cell(cell), piece.cell(local))
-      prove moved.has(cell.shifted(to.x, to.y)) == cells.has(source)
-      prove identical(turned.cell(cell.shifted(to.x, to.y)), grid.cell(source))
     }
   }
 
   prove every edge: Edge { turned.lifts_edge(turned_piece, to, edge) } by {
-    prove turned_piece.has_edge(edge) == (turned_piece.cells_along(Cell(0, 0), edge) > 0)
     if turned_piece.has_edge(edge) {
       spec local = turned_piece.edge_after(back, edge)
       spec source = local.shifted(at.x, at.y)
       prove piece.edge_after(transform, local) == edge and piece.values.has_edge(local)
       prove grid.edge_after(transform, source) == edge.shifted(to.x, to.y)
       prove grid.has_edge(source) and piece.has_edge(local)
-      prove grid.lifts_edge(piece, at, local)
       prove identical(piece.edge(local), grid.edge(source))
       prove identical(turned_piece.edge(edge), turned.edge(edge.shifted(to.x, to.y)))
     }
   }
 
   prove every corner: Corner { turned.lifts_corner(turned_piece, to, corner) } by {
-    prove turned_piece.has_corner(corner) == (turned_piece.cells_around(Cell(0, 0), corner) > 0)
     if turned_piece.has_corner(corner) {
       spec local = turned_piece.corner_after(back, corner)
       spec source = local.shifted(at.x, at.y)
       prove piece.corner_after(transform, local) == corner and piece.values.has_corner(local)
       prove grid.corner_after(transform, source) == corner.shifted(to.x, to.y)
-      prove grid.has_corner(source) and piece.has_corner(local)
       prove grid.lifts_corner(piece, at, local)
-      prove identical(piece.corner(local), grid.corner(source))
-      prove identical(turned_piece.corner(corner), turned.corner(corner.shifted(to.x, to.y)))
     }
   }
 
@@ -137,12 +126,6 @@ proof fn a_snug_piece_bounds_its_cells<C: Owned + Copy, E: EdgeValue, K: Owned +
     prove grid.lifts_cell(cells, piece, at, cell.shifted(-at.x, -at.y))
   }
 
-  prove every cell: Cell {
-    if piece.has_cell(cell) { cells.has(cell.shifted(at.x, at.y)) }
-  } by {
-    prove grid.lifts_cell(cells, piece, at, cell)
-  }
-
   if piece.width > 0 or piece.height > 0 {
     prove any cell: Cell { piece.touches(:north, cell) }
     prove any cell: Cell { piece.touches(:east, cell) }
@@ -162,26 +145,7 @@ internal proof fn there_is_one_way_to_lift<C: Owned + Copy, E: EdgeValue, K: Own
   require grid.is_lifted_as(cells, a, a_at), grid.is_lifted_as(cells, b, b_at)
   claim identical(a, b)
 
-  prove a.width == b.width and a.height == b.height and (a.width == 0 or a_at == b_at)
-  prove every cell: Cell { a.values.same_cell(b.values, cell) } by {
-    prove grid.lifts_cell(cells, a, a_at, cell) and grid.lifts_cell(cells, b, b_at, cell)
-  }
-
-  prove every x in -2..=a.width + 1, y in -2..=a.height + 1 {
-    a.covers(x, y) == b.covers(x, y)
-  } by {
-    prove a.values.same_cell(b.values, Cell(x, y))
-  }
-
-  prove every edge: Edge { a.values.same_edge(b.values, edge) } by {
-    prove grid.lifts_edge(a, a_at, edge) and grid.lifts_edge(b, b_at, edge)
-    prove a.cells_along(Cell(0, 0), edge) == b.cells_along(Cell(0, 0), edge)
-  }
-
-  prove every corner: Corner { a.values.same_corner(b.values, corner) } by {
-    prove grid.lifts_corner(a, a_at, corner) and grid.lifts_corner(b, b_at, corner)
-    prove a.cells_around(Cell(0, 0), corner) == b.cells_around(Cell(0, 0), corner)
-  }
+  prove every x in -2..=a.width + 1, y in -2..=a.height + 1 { a.covers(x, y) == b.covers(x, y) }
 
   same_values_same_grid(a.values, b.values)
 }
@@ -201,9 +165,7 @@ internal proof fn a_full_rectangle_is_its_crop<C: Owned + Copy, E: EdgeValue, K:
   require every cell: Cell { grid.shows_cell(patch, from, cell) }
   require every edge: Edge { grid.shows_edge(patch, from, edge) }
   require every corner: Corner { grid.shows_corner(patch, from, corner) }
-  claim every cell: Cell { identical(piece.cell(cell), patch.cell(cell)) } by {
-    prove grid.lifts_cell(cells, piece, from, cell) and grid.shows_cell(patch, from, cell)
-  }
+  claim every cell: Cell { identical(piece.cell(cell), patch.cell(cell)) }
 
   claim every edge: Edge {
     identical(piece.placed_edge(at, edge), patch.shifted_edge(edge, -at.x, -at.y))
@@ -225,13 +187,7 @@ internal proof fn a_full_rectangle_is_its_crop<C: Owned + Copy, E: EdgeValue, K:
     piece.has_seam_corner(at, corner) == patch.has_rim_corner(at, corner)
   }
 
-  prove every edge: Edge { identical(piece.edge(edge), patch.edge(edge)) } by {
-    prove grid.lifts_edge(piece, from, edge) and grid.shows_edge(patch, from, edge)
-    prove (piece.cells_along(Cell(0, 0), edge) > 0) == patch.has_edge(edge)
-  }
+  prove every edge: Edge { identical(piece.edge(edge), patch.edge(edge)) }
 
-  prove every corner: Corner { identical(piece.corner(corner), patch.corner(corner)) } by {
-    prove grid.lifts_corner(piece, from, corner) and grid.shows_corner(patch, from, corner)
-    prove (piece.cells_around(Cell(0, 0), corner) > 0) == patch.has_corner(corner)
-  }
+  prove every corner: Corner { identical(piece.corner(corner), patch.corner(corner)) }
 }

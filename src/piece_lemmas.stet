@@ -82,31 +82,10 @@ proof fn lifted_pieces_are_whole_and_snug<C: Owned + Copy, E: EdgeValue, K: Owne
   require grid.is_lifted_as(cells, piece, at)
   claim piece.is_whole() and piece.is_snug()
 
-  prove every edge: Edge {
-    piece.has_edge(edge) == (piece.cells_along(Cell(0, 0), edge) > 0)
-  } by {
-    prove grid.lifts_edge(piece, at, edge)
-  }
-
-  prove every corner: Corner {
-    piece.has_corner(corner) == (piece.cells_around(Cell(0, 0), corner) > 0)
-  } by {
-    prove grid.lifts_corner(piece, at, corner)
-  }
-
   prove every cell in cells, side in Side.all {
     if is_on_side(side, cell.x - at.x, cell.y - at.y, piece.width - 1, piece.height - 1) {
       piece.touches(side, Cell(cell.x - at.x, cell.y - at.y))
     }
-  } by {
-    prove grid.lifts_cell(cells, piece, at, Cell(cell.x - at.x, cell.y - at.y))
-  }
-
-  if not cells.is_empty() {
-    prove any cell: Cell { piece.touches(:north, cell) }
-    prove any cell: Cell { piece.touches(:east, cell) }
-    prove any cell: Cell { piece.touches(:south, cell) }
-    prove any cell: Cell { piece.touches(:west, cell) }
   }
 }
 
@@ -143,10 +122,6 @@ proof fn turning_keeps_a_piece_whole_and_snug<C: Owned + Copy, E: EdgeValue, K: 
   spec back = transform.inverse()
   prove every x in -2..=turned.width + 1, y in -2..=turned.height + 1 {
     turned.covers(x, y) == piece.has_cell(turned.cell_after(back, Cell(x, y)))
-  } by {
-    spec from = turned.cell_after(back, Cell(x, y))
-    prove piece.cell_after(transform, from) == Cell(x, y)
-    prove piece.values.has_cell(from) == turned.values.has_cell(Cell(x, y))
   }
 
   if piece.is_whole() {
@@ -169,16 +144,8 @@ proof fn turning_keeps_a_piece_whole_and_snug<C: Owned + Copy, E: EdgeValue, K: 
         spec from = turned.corner_after(back, corner)
         prove piece.corner_after(transform, from) == corner and piece.values.has_corner(from)
         prove turned.has_corner(corner) == piece.has_corner(from)
-        prove turned.cells_around(Cell(0, 0), corner) == piece.cells_around(Cell(0, 0), from) by {
-          cases transform
-        }
+        prove turned.cells_around(Cell(0, 0), corner) == piece.cells_around(Cell(0, 0), from)
       }
-    }
-  }
-
-  prove every side: Side, cell: Cell {
-    if piece.touches(side, cell) {
-      turned.touches(side.transformed(transform), piece.cell_after(transform, cell))
     }
   }
 
@@ -186,7 +153,6 @@ proof fn turning_keeps_a_piece_whole_and_snug<C: Owned + Copy, E: EdgeValue, K: 
     prove every side: Side {
       any cell: Cell { turned.touches(side, cell) }
     } by {
-      prove side.transformed(back).transformed(transform) == side
       prove any cell: Cell { piece.touches(side.transformed(back), cell) }
     }
   }
@@ -205,13 +171,6 @@ proof fn a_snug_piece_fits_if_its_cells_do<C: Owned + Copy, E: EdgeValue, K: Own
         }
       }) {
     grid.has_room(at, piece.width, piece.height)
-  }
-
-  if piece.is_snug() {
-    prove any cell: Cell { piece.touches(:north, cell) }
-    prove any cell: Cell { piece.touches(:east, cell) }
-    prove any cell: Cell { piece.touches(:south, cell) }
-    prove any cell: Cell { piece.touches(:west, cell) }
   }
 }
 
@@ -305,20 +264,12 @@ proof fn a_patch_offers_the_piece<C: Owned + Copy, E: EdgeValue, K: Owned + Copy
     if piece.is_whole() and piece.cells_along(at, edge) > 0 {
       identical(patch.shifted_edge(edge, -at.x, -at.y), piece.placed_edge(at, edge))
     }
-  } by {
-    spec local = edge.shifted(-at.x, -at.y)
-    prove piece.cells_along(Cell(0, 0), local) > 0
-    prove piece.has_edge(local)
   }
 
   claim every corner: Corner {
     if piece.is_whole() and piece.cells_around(at, corner) > 0 {
       identical(patch.shifted_corner(corner, -at.x, -at.y), piece.placed_corner(at, corner))
     }
-  } by {
-    spec local = corner.shifted(-at.x, -at.y)
-    prove piece.cells_around(Cell(0, 0), local) > 0
-    prove piece.has_corner(local)
   }
 }
 
@@ -349,46 +300,13 @@ proof fn only_the_piece_is_put_down<C: Owned + Copy, E: EdgeValue, K: Owned + Co
 
   require every (edge, _) in seam.edges { piece.is_entered_by(at, edge) }
   require every (corner, _) in seam.corners { piece.has_seam_corner(at, corner) }
-  claim every cell: Cell { after.is_put_cell(before, piece, at, cell) } by {
-    if before.has_cell(cell) {
-      spec local = cell.shifted(-at.x, -at.y)
-      prove unstitched.is_pasted_cell(before, patch, at, cell)
-      prove piece.has_cell(local) or before.shows_cell(patch, at, local)
-    }
-  }
+  claim every cell: Cell { after.is_put_cell(before, piece, at, cell) }
 
   claim every edge: Edge {
     if piece.is_whole() { after.is_put_edge(before, piece, at, edge) }
-  } by {
-    if before.has_edge(edge) and piece.cells_along(at, edge) != 1 {
-      spec local = edge.shifted(-at.x, -at.y)
-      prove not seam.has_edge(edge, Cell(0, 0))
-      prove unstitched.same_edge(after, edge) and unstitched.is_pasted_edge(before, patch, at, edge)
-      prove piece.cells_along(Cell(0, 0), local) == piece.cells_along(at, edge)
-      prove piece.has_edge(local) == (piece.cells_along(at, edge) > 0)
-      prove if piece.has_edge(local) {
-        identical(patch.edge(local), piece.edge(local))
-      } else {
-        before.shows_edge(patch, at, local)
-      }
-    }
   }
 
   claim every corner: Corner {
     if piece.is_whole() { after.is_put_corner(before, piece, at, corner) }
-  } by {
-    if before.has_corner(corner) and not piece.has_seam_corner(at, corner) {
-      spec local = corner.shifted(-at.x, -at.y)
-      prove not seam.has_corner(corner, Cell(0, 0))
-      prove unstitched.same_corner(after, corner)
-        and unstitched.is_pasted_corner(before, patch, at, corner)
-      prove piece.cells_around(Cell(0, 0), local) == piece.cells_around(at, corner)
-      prove piece.has_corner(local) == (piece.cells_around(at, corner) > 0)
-      prove if piece.has_corner(local) {
-        identical(patch.corner(local), piece.corner(local))
-      } else {
-        before.shows_corner(patch, at, local)
-      }
-    }
   }
 }

@@ -183,10 +183,6 @@ fn ends(edges: [Edge]) -> List<Corner> {
 
     spec before = corners
     for seen, edge in edges {
-      invariant every corner in corners {
-        any other in edges { is_end_of(other, corner) }
-      }
-
       invariant every corner in before { corners.has(corner) }
       invariant every i in 0..seen {
         every corner: Corner {
@@ -196,9 +192,6 @@ fn ends(edges: [Edge]) -> List<Corner> {
 
       if edge.side != side { continue }
       (start, end) = (edge.start(), edge.end())
-      prove every corner: Corner {
-        is_end_of(edge, corner) == (corner == start or corner == end)
-      }
 
       corners.extend(if side is :north | :east { [start, end] } else { [end, start] })
     }
