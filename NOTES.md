@@ -28,6 +28,6 @@ There are none.
 - A hole that reaches the outside, or another hole, only through a corner shares a loop with it.
 - Numbers aren't edge values by themselves, since a cost is the same from both sides and a flow isn't.
 - Picking out only asks its test about an edge that leads to a cell of the grid that hasn't been reached yet. If the test fails, so does the call.
-- Where a piece lay is returned beside it, and isn't part of it, so equal pieces can't be told apart and a turned piece lay nowhere.
+- Where a piece lay is returned beside it and isn't part of it, so turning a piece doesn't change that position.
 - A full rectangle's rules are asked in the same order as its crop's, so the same refusal ends both calls.
 - An empty piece has no corner, so it changes nothing, whereas a crop with no width and no height has one to settle.
