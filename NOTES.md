@@ -1,7 +1,7 @@
 # Notes
 
 ## Open questions about the spec
-There are none.
+- In a join at an offset, what does an edge or a corner hold if a spare cell shares it with one of the two grids? The ticket says that spare cells get the filler "with their edges and corners", but rule 3 says that a cell keeps its own, and none of the ticket's cases tells the two apart. Rule 3 wins for now: the grid's value stays and no rule is asked, so an open filler can't knock out an outer wall.
 
 ## Rules that must always hold
 1. Neighboring cells see the same edge, with a directed value reversed for the opposite side, and the cells around a corner see the same corner.
@@ -13,6 +13,8 @@ There are none.
 7. Putting a piece down changes nothing but its own cells and their edges and corners, and the seam is mine to settle. After a failure, the grid is unchanged.
 8. Lifting cells and then turning the piece gives the same piece as turning the grid and then lifting those cells. A piece that's a full rectangle goes down exactly as its crop is pasted.
 9. Picking out gives every cell that can be reached, and no other.
+10. With equally long sides and an offset of 0, a join at an offset gives what the plain join gives, and my rules are asked the same questions.
+11. After a join at an offset, each cell of the two grids is in the result once, where the offset puts it, and every other cell is spare.
 
 ## Other rules
 - "Square" means the cells, so a grid may be any rectangle.
@@ -22,7 +24,9 @@ There are none.
 - A grid may have no width or no height. It's then a line of edges and corners, and can be cropped out, pasted and joined like any other.
 - An edge on the border can be read and set from the cell just outside the grid too. That's how a paste names it to a rule, or in a `Conflict`, when it looks into the patch from there, as in "the south edge of cell (0, -1)".
 - A transform moves the values on cells and corners, but doesn't change them. A caller turns one that has a direction by `Side.transformed`.
-- Joining on the north or west moves the existing cells, since a grid starts at (0, 0). A rule is still told positions in the existing grid.
+- Joining on the north or west, or at a negative offset, moves the existing cells, since a grid starts at (0, 0). A rule is still told positions in the existing grid.
+- In a join at an offset, a grid with no width or no height keeps its line of edges and corners, even between spare cells, and the result is large enough to hold it.
+- If the sides of a join at an offset don't touch, its `OutOfBounds` has the existing grid's size.
 - Values on a seam are compared with `==`, and the existing one stays if they're equal. So 0.0 agrees with -0.0, and two NaNs don't agree. An optional is the way to say "no data".
 - Rules are asked about all of a seam's edges before its corners, and the first failure ends the call.
 - A hole that reaches the outside, or another hole, only through a corner shares a loop with it.
