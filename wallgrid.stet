@@ -15,6 +15,7 @@ part src/transform
 part src/seam
 part src/paste
 part src/join
+part src/join_at
 part src/outline
 part src/reach
 part src/piece
