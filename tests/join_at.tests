@@ -155,3 +155,14 @@ test "an open filler doesn't knock out a wall, a door or a corner that a spare c
   expect plan.edge(Cell(3, 0).edge(:north)) == :open
   expect plan.corner(Corner(4, 2)) == true
 }
+
+test "no rule is asked if the sides don't touch" {
+  expect house().joined_at(
+    wing(),
+    each(Side.all),
+    each(-3, 5),
+    blank,
+    _ => panic("asked about an edge"),
+    _ => panic("asked about a corner"),
+  ) fails OutOfBounds { width: 3, height: 4 }
+}

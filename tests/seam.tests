@@ -1,13 +1,15 @@
-// The rules of a seam that `paste`, `joined` and `put_down` have in common.
+// The rules of a seam that `paste`, `joined`, `joined_at` and `put_down` have in common.
 import wallgrid {
-  Cell, Conflict, Corner, Disagreement, Edge, EdgeValue, Flow, Grid, Side, refuse_corner,
+  Cell, Conflict, Corner, Disagreement, Edge, EdgeValue, Filler, Flow, Grid, Side, refuse_corner,
   refuse_edge,
 }
 import ./samples { Sample, numbered }
 
-type Call = paste | put_down | join(Side)
+type Call = paste | put_down | join(Side) | join_at(Side)
 
-fn each_call() -> Call { each(:paste, :put_down, :join(each(Side.all))) }
+fn each_call() -> Call {
+  each(:paste, :put_down, :join(each(Side.all)), :join_at(each(Side.all)))
+}
 
 // Makes two grids of the same size meet, along one side or around the whole rim.
 fn meet<C: Owned + Copy, E: EdgeValue + Equal, K: Owned + Copy + Equal, F>(
@@ -28,6 +30,18 @@ fn meet<C: Owned + Copy, E: EdgeValue + Equal, K: Owned + Copy + Equal, F>(
       existing
     }
     :join(side) => existing.joined(incoming, side, edge_rule, corner_rule)
+    :join_at(side) =>
+      existing.joined_at(incoming, side, 0, first_values(incoming), edge_rule, corner_rule)
+  }
+}
+
+fn first_values<C: Owned + Copy, E: EdgeValue, K: Owned + Copy>(
+  grid: Grid<C, E, K>,
+) -> Filler<C, E, K> {
+  Filler {
+    cell: grid.cell(Cell(0, 0)) else panic("the grid has no cells"),
+    edge: grid.edge(Cell(0, 0).edge(:east)) else panic("the grid has no cells"),
+    corner: grid.corner(Corner(0, 0)) else panic("every grid has a corner"),
   }
 }
 
@@ -61,7 +75,7 @@ fn meet_with_referee(call: Call) -> Sample {
 
 test "rules are asked about all the edges before any corner, until one of them fails" {
   call = each_call()
-  (edges, corners) = if call is :join(_) { (3, 4) } else { (12, 12) }
+  (edges, corners) = if call is :join(_) | :join_at(_) { (3, 4) } else { (12, 12) }
   all = List.filled(edges, Question.edge) + List.filled(corners, Question.corner)
   patience = each(0..=all.size)
   with Referee = Impatient { patience } {
@@ -107,7 +121,7 @@ test "0.0 agrees with -0.0, and the existing one stays" {
 test "a NaN disagrees even with itself" {
   call = each_call()
   met = meet(call, field(0.0 / 0.0), field(0.0 / 0.0), _ => Flow { outward: 1.0 }, _ => 1.0)
-  (edges, corners) = if call is :join(_) { (1, 2) } else { (4, 4) }
+  (edges, corners) = if call is :join(_) | :join_at(_) { (1, 2) } else { (4, 4) }
   expect met.edges().count(edge => met.edge(edge)?.outward.abs() == 1.0) == edges
   expect met.corners().count(corner => met.corner(corner) == 1.0) == corners
 }

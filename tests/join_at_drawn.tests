@@ -1,0 +1,153 @@
+// Compares a join at an offset with laying two drawings on a sheet, and with the plain join.
+import wallgrid { Corner, Disagreement, Edge, Filler, Grid, OutOfBounds, Side }
+import ./drawing { Drawing, Mark, draw, slide }
+import ./samples { Arrow, Sample, numbered, speckled }
+
+// No sample has any of these values.
+fn spare() -> Filler<Int, Arrow, Text> {
+  Filler {
+    cell: -1,
+    edge: Arrow { id: -1, points_out: true, points_right: false },
+    corner: "spare",
+  }
+}
+
+// The joined grid, and what each rule was asked, in order.
+type Outcome {
+  grid: Sample,
+  edges: List<Disagreement<Edge, Arrow>>,
+  corners: List<Disagreement<Corner, Text>>,
+}
+
+// With no offset, it's the plain join. The rules leave a mark wherever they're asked, and treat the
+// two grids differently.
+fn join(grid: Sample, other: Sample, side: Side, offset: Int?) -> Outcome {
+  var edges = List<Disagreement<Edge, Arrow>>(), corners = List<Disagreement<Corner, Text>>()
+  both = if offset is some(cells) {
+    grid.joined_at(
+      other,
+      side,
+      cells,
+      spare(),
+      seam => mark_edge(edit edges, seam),
+      seam => mark_corner(edit corners, seam),
+    )
+  } else {
+    grid.joined(
+      other,
+      side,
+      seam => mark_edge(edit edges, seam),
+      seam => mark_corner(edit corners, seam),
+    )
+  }
+
+  Outcome { grid: both, edges, corners }
+}
+
+fn mark_edge(
+  edit asked: List<Disagreement<Edge, Arrow>>,
+  seam: Disagreement<Edge, Arrow>,
+) -> Arrow {
+  asked.push(seam)
+  Arrow { ..seam.incoming, id: 2 }
+}
+
+fn mark_corner(
+  edit asked: List<Disagreement<Corner, Text>>,
+  seam: Disagreement<Corner, Text>,
+) -> Text {
+  asked.push(seam)
+  seam.existing + seam.incoming
+}
+
+fn marked(ours: Mark, theirs: Mark) -> Mark {
+  match (ours, theirs) {
+    (:arrow(_, _), :arrow(_, way)) => :arrow(2, way)
+    (:corner(existing), :corner(incoming)) => :corner(existing + incoming)
+    else => panic("a seam has only edges and corners")
+  }
+}
+
+// Moves the marks to the sheet's origin, and fills the gaps in the smallest rectangle around them.
+fn framed(drawing: Drawing) -> Drawing {
+  (xs, ys) =
+    (drawing.map((point, _) => point.0).sorted(), drawing.map((point, _) => point.1).sorted())
+  (width, height) = ((xs[xs.size - 1] - xs[0]) / 2, (ys[ys.size - 1] - ys[0]) / 2)
+  var sheet = draw(Grid.filled(width, height, spare().cell, spare().edge, spare().corner))
+  for point, mark in slide(drawing, -xs[0] / 2, -ys[0] / 2) { sheet[point] = mark }
+  sheet
+}
+
+// The grids touch wherever both drawings have a mark, and that's the seam.
+fn expect_as_drawn(grid: Sample, other: Sample, side: Side, offset: Int) {
+  ours = draw(grid)
+  theirs = match side {
+    :north => slide(draw(other), offset, -other.height)
+    :east => slide(draw(other), grid.width, offset)
+    :south => slide(draw(other), offset, grid.height)
+    :west => slide(draw(other), -other.width, offset)
+  }
+
+  if not theirs.any((point, _) => ours.has(point)) {
+    expect join(grid, other, side, offset) fails OutOfBounds { .. }
+    return
+  }
+
+  var both = copy ours, differences = List<(Int, Int)>()
+  for point, mark in theirs {
+    both[point] = mark
+    if ours.get(point) is some(under) and under != mark {
+      both[point] = marked(under, mark)
+      differences.push(point)
+    }
+  }
+
+  outcome = join(grid, other, side, offset)
+  asked = outcome.edges.map(
+    seam => (2 * seam.at.cell.x + 1 + side.dx, 2 * seam.at.cell.y + 1 + side.dy)
+  ) + outcome.corners.map(seam => (2 * seam.at.x, 2 * seam.at.y))
+  expect draw(outcome.grid) == framed(both)
+  expect asked.sorted() == differences.sorted()
+  expect outcome.edges.all(seam => seam.at.side == side and grid.edge(seam.at) == seam.existing)
+}
+
+test "every join of small grids, at every offset, matches their drawings" {
+  grid = numbered(each(0..3), each(0..3))
+  other = numbered(each(0..3), each(0..3), series: 2)
+  for side in Side.all {
+    for offset in -3..=3 { expect_as_drawn(grid, other, side, offset) }
+  }
+}
+
+type Length = Int where 0 <= it <= 12
+type Offset = Int where -13 <= it <= 13
+
+test "a seam that only partly agrees is settled as a drawing's is" (
+  size: (Length, Length),
+  other_size: (Length, Length),
+  side: Side,
+  offset: Offset,
+  seed: u64,
+) {
+  other = speckled(other_size.0, other_size.1, seed +% 3)
+  expect_as_drawn(speckled(size.0, size.1, seed), other, side, offset)
+}
+
+test "all of a long seam is settled" {
+  expect_as_drawn(speckled(2, 1200, 1), speckled(1, 1150, 4), each(:east, :west), each(-50, 100))
+}
+
+test "equally long sides at offset 0 give the plain join, and the same questions" (
+  length: Length,
+  depths: (Length, Length),
+  side: Side,
+  seed: u64,
+) {
+  (grid, other) = if side is :east | :west {
+    (speckled(depths.0, length, seed), speckled(depths.1, length, seed +% 3))
+  } else {
+    (speckled(length, depths.0, seed), speckled(length, depths.1, seed +% 3))
+  }
+
+  expect join(grid, other, side, 0) == join(grid, other, side, none)
+}
