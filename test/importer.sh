@@ -54,7 +54,9 @@ expect_refused "reversal and mirroring depend on their order" 'is_out: @is_left,
 # show that, since some kinds of claim are proved again for each importer's types. Traffic's
 # reversal can overflow, and Toll is generic.
 cat >src/main.stet <<'STET'
-import acme/wallgrid { Cell, Corner, EdgeValue, Grid, keep_existing, outline_loops, refuse_corner }
+import acme/wallgrid {
+  Cell, Corner, EdgeValue, Filler, Grid, keep_existing, outline_loops, refuse_corner,
+}
 
 data Traffic { leaving: Int }
 
@@ -83,6 +85,10 @@ fn main() {
   (street, at) = town.lifted(town.reachable(Cell(0, 0), edge => edge.way.leaving > 0))
   town.put_down(street.transformed(:mirror_left_right), at, keep_existing, keep_existing)
   Console.print("{town.cell(Cell(1, 0)) else "nothing"}")
+
+  fields = Filler { cell: "field", edge: toll, corner: false }
+  county = town.joined_at(both, :south, -1, fields, keep_existing, keep_existing)
+  Console.print("{county.region(name => name == "field").size}")
 }
 STET
 stet release >report 2>&1 || { cat report; exit 1; }
@@ -90,4 +96,5 @@ out/main >found
 diff - found <<EXPECTED
 3
 park
+4
 EXPECTED

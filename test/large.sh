@@ -11,7 +11,9 @@ stet new . tool empty >/dev/null 2>&1
 stet add "$package" acme/wallgrid >/dev/null 2>&1
 
 cat >src/main.stet <<'STET'
-import acme/wallgrid { Cell, Grid, Passage, keep_existing, outline, outline_loops, use_incoming }
+import acme/wallgrid {
+  Cell, Filler, Grid, Passage, keep_existing, outline, outline_loops, use_incoming,
+}
 
 const length = 1000
 
@@ -35,6 +37,13 @@ fn main() {
   Console.print("{board.region(is_dark => is_dark).size} dark squares after stamping")
   hall = corridor()
   Console.print("{outline_loops(hall.region(is_dark => is_dark))[0].size} edges around a corridor")
+
+  // The first of these is mostly spare cells, and the second has a very long seam.
+  filler = Filler { cell: false, edge: Passage.open, corner: 0 }
+  stepped = board.joined_at(board, :north, -length, filler, keep_existing, use_incoming)
+  Console.print("{stepped.region(is_dark => not is_dark).size} spare cells beside two boards")
+  halls = hall.joined_at(hall, :west, 7, filler, _ => Passage.open, use_incoming)
+  Console.print("{halls.region(is_dark => not is_dark).size} spare cells beside two corridors")
 }
 
 fn checkerboard() -> Plan {
@@ -71,4 +80,6 @@ diff - found <<EXPECTED
 5998 edges around the joined boards
 1000000 dark squares after stamping
 1000004 edges around a corridor
+2000000 spare cells beside two boards
+28 spare cells beside two corridors
 EXPECTED
