@@ -1,6 +1,6 @@
 // Laws that span several calls. This file is only here for its proofs, and users can't import it.
 import ./wallgrid {
-  Cell, Corner, Disagreement, Edge, EdgeValue, Flow, Grid, Passage, Piece, Side, Transform,
+  Cell, Corner, Disagreement, Edge, EdgeValue, Filler, Flow, Grid, Passage, Piece, Side, Transform,
   a_full_rectangle_is_its_crop, edge_value_laws, keep_existing, outline, outline_loops,
   refuse_corner, refuse_edge, same_values_same_grid, there_is_one_way_to_lift,
   turning_a_lift_gives_a_lift,
@@ -322,7 +322,20 @@ pub fn paste_and_join_floats<F>(
   grid.joined(other, side, edge_rule, corner_rule)
 }
 
-// This does the same for `put_down`.
+// This does the same for `joined_at`.
+pub fn join_floats_at<F>(
+  grid: Grid<F64, Flow, F64>,
+  other: Grid<F64, Flow, F64>,
+  side: Side,
+  offset: Int,
+  filler: Filler<F64, Flow, F64>,
+  edge_rule: fn(Disagreement<Edge, Flow>) -> Flow fails F,
+  corner_rule: fn(Disagreement<Corner, F64>) -> F64 fails F,
+) -> Grid<F64, Flow, F64> {
+  grid.joined_at(other, side, offset, filler, edge_rule, corner_rule)
+}
+
+// And this does it for `put_down`.
 pub fn put_down_floats<F>(
   edit grid: Grid<F64, Flow, F64>,
   piece: Piece<F64, Flow, F64>,

@@ -19,6 +19,73 @@ pub fn Grid.joined_at<C: Owned + Copy, E: EdgeValue + Equal, K: Owned + Copy + E
   edge_rule: fn(Disagreement<Edge, E>) -> E fails F,
   corner_rule: fn(Disagreement<Corner, K>) -> K fails F,
 ) -> Grid<C, E, K> fails OutOfBounds | F {
+  spec touches = @touches(other, side, offset)
+  spec self_at = @place_beside(other, side, offset)
+  spec other_at = other.place_beside(self, side.opposite(), -offset)
+  spec beside = Cell(other_at.x - self_at.x, other_at.y - self_at.y)
+
+  claim if not touches { fails } else if F is nothing { succeeds }
+  claim if touches and fails {
+    (any edge: Edge {
+      @shares_edge(other, beside, side, edge)
+        and @edge_refusal(other, beside, edge, edge_rule) is not none
+    })
+      or any corner: Corner {
+        @corner_refusal(other, beside, corner, corner_rule) is not none
+      }
+  }
+
+  claim if succeeds {
+    result.width == max(self_at.x + @width, other_at.x + other.width)
+      and result.height == max(self_at.y + @height, other_at.y + other.height)
+  }
+
+  claim if succeeds {
+    every cell: Cell {
+      result.is_joined_cell(self, self_at, other, other_at, filler.cell, cell)
+    }
+  }
+
+  claim if succeeds {
+    every edge: Edge {
+      result.is_joined_edge(self, self_at, other, other_at, filler.edge, edge)
+    }
+  }
+
+  claim if succeeds {
+    every corner: Corner {
+      result.is_joined_corner(self, self_at, other, other_at, filler.corner, corner)
+    }
+  }
+
+  claim if succeeds {
+    every edge: Edge {
+      if @shares_edge(other, beside, side, edge) {
+        @settles_edge(
+          other,
+          beside,
+          edge,
+          result.shifted_edge(edge, self_at.x, self_at.y),
+          edge_rule,
+        )
+      }
+    }
+  }
+
+  claim if succeeds {
+    every corner: Corner {
+      if @shares_corner(other, beside, corner) {
+        @settles_corner(
+          other,
+          beside,
+          corner,
+          result.shifted_corner(corner, self_at.x, self_at.y),
+          corner_rule,
+        )
+      }
+    }
+  }
+
   if not (-other.length(side) <= offset <= @length(side)) { fail @out_of_bounds() }
 
   at = match side {
@@ -47,4 +114,94 @@ pub fn Grid.joined_at<C: Owned + Copy, E: EdgeValue + Equal, K: Owned + Copy + E
   both.overwrite(self, ours)
   both.stitch(seam, ours)
   both
+}
+
+// The rest of this file is the terms that the claims about joining at an offset use.
+
+// Whether the two sides have at least a corner in common.
+pub spec fn Grid.touches(self, other: Grid<C, E, K>, side: Side, offset: Int) -> Bool {
+  if side is :east | :west {
+    offset <= @height and offset + other.height >= 0
+  } else {
+    offset <= @width and offset + other.width >= 0
+  }
+}
+
+// Where this grid's north-west cell ends up, if the sides touch.
+pub spec fn Grid.place_beside(self, other: Grid<C, E, K>, side: Side, offset: Int) -> Cell {
+  along = if @touches(other, side, offset) and offset < 0 { -offset } else { 0 }
+  match side {
+    :north => Cell(along, other.height)
+    :east => Cell(0, along)
+    :south => Cell(along, 0)
+    :west => Cell(other.width, along)
+  }
+}
+
+// These two say that both grids have a position, if `other` is placed at `at`.
+
+// The edge has to be named looking toward `side`.
+pub spec fn Grid.shares_edge(self, other: Grid<C, E, K>, at: Cell, side: Side, edge: Edge) -> Bool {
+  edge.side == side and @has_edge(edge) and other.shifted_edge(edge, -at.x, -at.y) is not none
+}
+
+pub spec fn Grid.shares_corner(self, other: Grid<C, E, K>, at: Cell, corner: Corner) -> Bool {
+  @has_corner(corner) and other.shifted_corner(corner, -at.x, -at.y) is not none
+}
+
+// These three say that a position has a grid's value if only that grid has one there, and the
+// filler's if neither does. They never both have a cell.
+
+pub spec fn Grid.is_joined_cell(
+  self,
+  a: Grid<C, E, K>,
+  a_at: Cell,
+  b: Grid<C, E, K>,
+  b_at: Cell,
+  filler: C,
+  cell: Cell,
+) -> Bool {
+  match (a.shifted_cell(cell, -a_at.x, -a_at.y), b.shifted_cell(cell, -b_at.x, -b_at.y)) {
+    (some(_), some(_)) => false
+    (some(value), none) | (none, some(value)) => identical(@cell(cell), some(value))
+    (none, none) => not @has_cell(cell) or identical(@cell(cell), some(filler))
+  }
+}
+
+pub spec fn Grid.is_joined_edge(
+  self,
+  a: Grid<C, E, K>,
+  a_at: Cell,
+  b: Grid<C, E, K>,
+  b_at: Cell,
+  filler: E,
+  edge: Edge,
+) -> Bool {
+  match (a.shifted_edge(edge, -a_at.x, -a_at.y), b.shifted_edge(edge, -b_at.x, -b_at.y)) {
+    (some(_), some(_)) => true
+    (some(value), none) | (none, some(value)) => identical(@edge(edge), some(value))
+    (none, none) =>
+      not @has_edge(edge) or edge.side is :west | :north or identical(@edge(edge), some(filler))
+  }
+}
+
+pub spec fn Grid.is_joined_corner(
+  self,
+  a: Grid<C, E, K>,
+  a_at: Cell,
+  b: Grid<C, E, K>,
+  b_at: Cell,
+  filler: K,
+  corner: Corner,
+) -> Bool {
+  match (a.shifted_corner(corner, -a_at.x, -a_at.y), b.shifted_corner(corner, -b_at.x, -b_at.y)) {
+    (some(_), some(_)) => true
+    (some(value), none) | (none, some(value)) => identical(@corner(corner), some(value))
+    (none, none) => not @has_corner(corner) or identical(@corner(corner), some(filler))
+  }
+}
+
+pub spec fn Grid.shifted_cell(self, cell: Cell, dx: Int, dy: Int) -> C? {
+  (x, y) = (cell.x + dx, cell.y + dy)
+  if 0 <= x < @width and 0 <= y < @height { @cell(Cell(x, y)) } else { none }
 }
