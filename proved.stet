@@ -308,6 +308,182 @@ pub fn join_onto<C: Owned + Copy, E: EdgeValue + Equal, K: Owned + Copy + Equal>
   both
 }
 
+// With `keep_existing`, the whole of a grid survives a join at an offset. No filler can knock out a
+// wall or turn a door around.
+pub fn join_onto_at<C: Owned + Copy, E: EdgeValue + Equal, K: Owned + Copy + Equal>(
+  grid: Grid<C, E, K>,
+  other: Grid<C, E, K>,
+  side: Side,
+  offset: Int,
+  filler: Filler<C, E, K>,
+) -> Grid<C, E, K> {
+  spec at = grid.place_beside(other, side, offset)
+  spec other_at = other.place_beside(grid, side.opposite(), -offset)
+
+  claim if succeeds {
+    every cell: Cell { result.shows_cell(grid, at, cell) }
+  }
+
+  claim if succeeds {
+    every cell: Cell { result.shows_cell(other, other_at, cell) }
+  }
+
+  claim if succeeds {
+    every edge: Edge { result.shows_edge(grid, at, edge) }
+  }
+
+  claim if succeeds {
+    every corner: Corner { result.shows_corner(grid, at, corner) }
+  }
+
+  both = grid.joined_at(other, side, offset, filler, keep_existing, keep_existing)
+
+  prove every cell: Cell {
+    if grid.has_cell(cell) { both.shows_cell(grid, at, cell) }
+  } by {
+    prove both.is_joined_cell(
+      grid,
+      at,
+      other,
+      other_at,
+      filler.cell,
+      Cell(at.x + cell.x, at.y + cell.y),
+    )
+  }
+
+  prove every cell: Cell {
+    if other.has_cell(cell) { both.shows_cell(other, other_at, cell) }
+  } by {
+    prove both.is_joined_cell(
+      grid,
+      at,
+      other,
+      other_at,
+      filler.cell,
+      Cell(other_at.x + cell.x, other_at.y + cell.y),
+    )
+  }
+
+  prove every edge: Edge {
+    if grid.has_edge(edge) { both.shows_edge(grid, at, edge) }
+  } by {
+    shown_from_both_sides(both, grid, at, edge)
+  }
+
+  prove every corner: Corner {
+    if grid.has_corner(corner) { both.shows_corner(grid, at, corner) }
+  } by {
+    prove both.is_joined_corner(
+      grid,
+      at,
+      other,
+      other_at,
+      filler.corner,
+      Corner(at.x + corner.x, at.y + corner.y),
+    )
+  }
+
+  both
+}
+
+// With equally long sides and an offset of 0, a join at an offset is accepted wherever the plain
+// join is, and gives the same grid.
+pub fn join_at_zero_and_plainly<C: Owned + Copy, E: EdgeValue + Equal, K: Owned + Copy + Equal, F>(
+  grid: Grid<C, E, K>,
+  other: Grid<C, E, K>,
+  side: Side,
+  filler: Filler<C, E, K>,
+  edge_rule: fn(Disagreement<Edge, E>) -> E fails F,
+  corner_rule: fn(Disagreement<Corner, K>) -> K fails F,
+) -> ProofOnly<Bool> {
+  require if side is :east | :west {
+    grid.height == other.height
+  } else {
+    grid.width == other.width
+  }
+
+  claim result
+
+  at_zero: Grid<C, E, K>? = grid.joined_at(other, side, 0, filler, edge_rule, corner_rule) catch _ {
+    none
+  }
+
+  plain: Grid<C, E, K>? = grid.joined(other, side, edge_rule, corner_rule) catch _ { none }
+
+  prove (at_zero is none) == (plain is none)
+  proof if at_zero is some(one) and plain is some(two) {
+    prove every cell: Cell { one.same_cell(two, cell) }
+    spec at = grid.place_beside(other, side, 0)
+    spec other_at = other.place_beside(grid, side.opposite(), 0)
+    spec beside = Cell(other_at.x - at.x, other_at.y - at.y)
+    prove every corner: Corner {
+      if one.has_corner(corner) { one.same_corner(two, corner) }
+    } by {
+      spec ours = Corner(corner.x - at.x, corner.y - at.y)
+      spec theirs = Corner(corner.x - other_at.x, corner.y - other_at.y)
+      prove one.is_joined_corner(grid, at, other, other_at, filler.corner, corner)
+      if grid.shares_corner(other, beside, ours) {
+        prove grid.has_border_corner(side, ours)
+        prove identical(one.shifted_corner(ours, at.x, at.y), two.shifted_corner(ours, at.x, at.y))
+      } else if grid.has_corner(ours) {
+        prove two.shows_corner(grid, at, ours)
+      } else {
+        prove other.has_corner(theirs)
+        prove two.shows_corner(other, other_at, theirs)
+      }
+    }
+
+    prove every edge: Edge {
+      if one.has_edge(edge) and edge.side != side.opposite() { one.same_edge(two, edge) }
+    } by {
+      spec ours = Cell(edge.cell.x - at.x, edge.cell.y - at.y).edge(edge.side)
+      spec theirs = Cell(edge.cell.x - other_at.x, edge.cell.y - other_at.y).edge(edge.side)
+      prove one.is_joined_edge(grid, at, other, other_at, filler.edge, edge)
+      if grid.shares_edge(other, beside, side, ours) {
+        prove grid.has_border_edge(side, ours)
+        prove identical(one.shifted_edge(ours, at.x, at.y), two.shifted_edge(ours, at.x, at.y))
+      } else if grid.has_edge(ours) {
+        prove not other.has_edge(theirs)
+        prove two.shows_edge(grid, at, ours)
+      } else {
+        prove other.has_edge(theirs)
+        prove two.shows_edge(other, other_at, theirs)
+      }
+    }
+
+    prove every edge: Edge {
+      if one.has_edge(edge) { one.same_edge(two, edge) }
+    } by {
+      shown_from_both_sides(two, one, Cell(0, 0), edge)
+    }
+
+    same_values_same_grid(one, two)
+  }
+
+  proof_only(identical(at_zero, plain))
+}
+
+// No offset is too far. Only a result that no memory could hold is too large.
+pub fn join_at_any_offset<C: Owned + Copy, E: EdgeValue + Equal, K: Owned + Copy + Equal, F>(
+  grid: Grid<C, E, K>,
+  other: Grid<C, E, K>,
+  side: Side,
+  offset: Int,
+  filler: Filler<C, E, K>,
+  edge_rule: fn(Disagreement<Edge, E>) -> E fails F,
+  corner_rule: fn(Disagreement<Corner, K>) -> K fails F,
+) -> Grid<C, E, K> {
+  spec at = grid.place_beside(other, side, offset)
+  spec other_at = other.place_beside(grid, side.opposite(), -offset)
+  spec width = max(at.x + grid.width, other_at.x + other.width)
+  spec height = max(at.y + grid.height, other_at.y + other.height)
+
+  proved require if grid.touches(other, side, offset) { (width + 1) * (height + 1) <= 1 << 56 }
+  claim never panics
+
+  grid.joined_at(other, side, offset, filler, edge_rule, corner_rule)
+}
+
 // Generic code is proved for a sample type whose equal values are identical. This has `paste` and
 // `joined` proved for floats too, where 0.0 equals -0.0 and a NaN equals nothing.
 pub fn paste_and_join_floats<F>(

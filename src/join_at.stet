@@ -97,21 +97,23 @@ pub fn Grid.joined_at<C: Owned + Copy, E: EdgeValue + Equal, K: Owned + Copy + E
 
   (from, to) = (max(offset, 0), min(offset + other.length(side), @length(side)))
   (edges, corners) = (@border(side), @border_corners(side))
+  prove every edge in edges[from..to] { @shares_edge(other, at, side, edge) }
+  prove every corner in corners[from..to + 1] { @shares_corner(other, at, corner) }
   seam = @settle(other, at, edges[from..to], corners[from..to + 1], edge_rule, corner_rule)
 
   // The grids go over the filler, so they keep the edges and corners that they share with spare
   // cells.
   ours = Cell(max(-at.x, 0), max(-at.y, 0))
-  var both = Grid.filled(
-    ours.x + max(@width, at.x + other.width),
-    ours.y + max(@height, at.y + other.height),
-    filler.cell,
-    filler.edge,
-    filler.corner,
-  )
-
+  width = ours.x + max(@width, at.x + other.width)
+  height = ours.y + max(@height, at.y + other.height)
+  prove width == max(self_at.x + @width, other_at.x + other.width)
+  prove height == max(self_at.y + @height, other_at.y + other.height)
+  var both = Grid.filled(width, height, filler.cell, filler.edge, filler.corner)
   both.overwrite(other, at.shifted(ours.x, ours.y))
   both.overwrite(self, ours)
+  prove every (edge, _) in seam.edges { @has_edge(edge) }
+  prove every (corner, _) in seam.corners { @has_corner(corner) }
+  prove ours.x + @width <= both.width and ours.y + @height <= both.height
   both.stitch(seam, ours)
   both
 }
