@@ -38,11 +38,36 @@ demo/main.stet is a longer program, which draws its plans as text.
 | `cell_after(how, at)`, `edge_after`, `corner_after` | Say where a position ends up in that copy. |
 | `paste(patch, at, edge_rule, corner_rule)` | Overwrites a rectangle in place. The patch's whole rim is the seam. It fails with `OutOfBounds` if the patch overhangs. |
 | `joined(other, side, edge_rule, corner_rule)` | Makes a larger grid. The shared line is the seam. It fails with `LengthMismatch` unless the two sides are equally long. |
+| `joined_at(other, side, offset, filler, edge_rule, corner_rule)` | Joins sides of any lengths. See "Joining at an offset". |
 | `region(matches)` | Returns the `Set<Cell>` whose values match. |
 | `outline(region)` | Lists the edges around any set of cells, as seen from inside. It needs no grid. |
 | `outline_loops(region)` | Puts those edges in closed loops, clockwise around the outside and counterclockwise around holes. |
 
 Reading or setting a value takes constant time. The other calls take time in proportion to the grid that they make or list, the patch or the region.
+
+## Joining at an offset
+`joined_at` joins a wing to part of a wall. On the east or west, `offset` is how many cells south of the grid's first row the other's first row lies. On the north or south, it's how many cells east of the grid's first column the other's lies. It may be negative.
+
+```stet
+import acme/wallgrid { Cell, Filler, Grid, Passage, refuse_corner, refuse_edge }
+
+fn main() {
+  house = Grid.filled(3, 4, "house", Passage.wall, false)
+  wing = Grid.filled(2, 2, "wing", Passage.wall, false)
+  lawn = Filler { cell: "lawn", edge: Passage.open, corner: false }
+
+  // The wing starts one row down the east wall, with lawn to its north and south.
+  plan = house.joined_at(wing, :east, 1, lawn, refuse_edge, refuse_corner)
+  Console.print("{plan.cell(Cell(3, 1)) == "wing"}")  // true
+  Console.print("{plan.region(name => name == "lawn").size}")  // 4
+  Console.print("{plan.edge(Cell(3, 0).edge(:west)) == :wall}")  // true: the house keeps its wall
+}
+```
+
+- The result is the smallest rectangle that holds both, and starts at (0, 0). So the grid's cells move by the other's width or height for a join on the west or north, and along the side by `-offset` if that's positive.
+- A cell that comes from neither grid is spare. The `Filler` goes on those cells, and on the edges and corners that neither grid has. Its `edge` is what's seen looking east or south. An edge or a corner that a spare cell shares with a grid keeps that grid's value.
+- The seam is the stretch that the two sides share, with both of its end corners. Rules are told positions in the grid as it was.
+- The sides have to touch, if only at a corner. Otherwise it fails with `OutOfBounds`, before any rule is asked.
 
 ## Pieces
 A `Piece` is a copy of any set of a grid's cells, with the four edges and four corners of each, and nothing else. It may have holes or separate parts.
@@ -115,6 +140,9 @@ These hold for any size.
 - Away from the seam, a paste has the patch's values inside and the old ones outside, and a join has both grids' values in their places. A paste that fails changes nothing.
 - At every place on a paste's or a join's seam, the existing value stays if the two are equal, and otherwise the rule's answer does. That's its answer for the position, the two values and the direction that "Seams" describes. If the grids fit, the call fails exactly when a rule refuses a place where they differ.
 - With `keep_existing`, no edge or corner of a seam changes, seen from either side. With `refuse_edge` and `refuse_corner`, a patch that fits is accepted exactly if it agrees all around its rim.
+- A join at an offset gives the smallest rectangle that holds both grids. Each of their cells is in it once, where the offset puts it, and every other cell has the filler's value. An edge or a corner has a grid's value if only that grid has it, and the filler's if neither does. Where both do, it's settled as on any seam. The call fails exactly when the sides don't touch or a rule refuses a place that differs.
+- With `keep_existing`, all of a grid's edges and corners survive a join at an offset, whatever the filler.
+- With equally long sides and an offset of 0, `joined_at` is accepted exactly where `joined` is, and gives the same grid.
 - `filled` puts its values everywhere. `cells`, `edges`, `corners` and `border` list each of their positions once, and `region` has exactly the cells that match.
 - `outline` has exactly the edges with the region on one side only, each once.
 - `outline_loops` has those same edges, each once, in loops that are closed: each edge ends where the next one starts, and the last where the first does. No loop crosses between cells that only touch at a corner.
@@ -124,7 +152,7 @@ These hold for any size.
 - Putting a piece down changes nothing but its own cells and their edges and corners. Off the seam those have the piece's values, and on it what stays is decided as for a paste, looking into the piece. The call fails exactly when a cell would fall outside or a rule refuses a place that differs, and then changes nothing.
 - A piece that's a full rectangle is accepted exactly where its crop is, and leaves the same grid.
 - Picking out, lifting, turning and putting down never panic.
-- Reading, setting, listing, cropping, transforming, pasting, joining and outlining never panic, whatever position they're given. Nor does `filled`, for up to 2^56 corners.
+- Reading, setting, listing, cropping, transforming, pasting, the plain join and outlining never panic, whatever position they're given. Nor does `filled`, or `joined_at` at any offset, for a result of up to 2^56 corners.
 
 ### Where the proofs stop
 - They're made for a stand-in type, of which only its traits' laws are known, and whose equal values are identical. Pastes, joins and putting down are also proved for floats, where 0.0 equals -0.0 and a NaN equals nothing.
@@ -134,10 +162,11 @@ These hold for any size.
 - They don't rule out a panic in `filled_by`, or in arithmetic on positions, such as `neighbor`, `end` and `cell_after`.
 
 ## What's only tested
-- How often a rule is called, and in what order: once for each place that differs, edges before corners, and not again after a failure. It's proved of the step that `paste`, `joined` and `put_down` share that an edge's refusal wins over a corner's, but that they pass on that same failure is only tested.
+- How often a rule is called, and in what order: once for each place that differs, edges before corners, and not again after a failure. It's proved of the step that `paste`, `joined`, `joined_at` and `put_down` share that an edge's refusal wins over a corner's, but that they pass on that same failure is only tested.
 - That a full rectangle's rules are asked in the same order as its crop's, that no rule is asked about a piece that overhangs, and which edges `reachable` asks about.
+- That at offset 0 `joined_at` asks its rules the same questions as `joined`, in the same order, and that it asks none if the sides don't touch.
 - That `==` finds pieces with the same shape and values equal, wherever they came from.
-- What `OutOfBounds` and `LengthMismatch` hold, and each failure's message.
+- That sides that don't touch fail with `OutOfBounds`, what that and `LengthMismatch` hold, and each failure's message.
 - Rules that have effects, and the order in which `filled_by` asks for values and `edges` lists them.
 - That each `Passage` lets people through as its name says, that a `Bool` or an `Undirected` is the same from both sides, and that an optional is reversed and mirrored as its value is.
 - That the laws of an edge type are enforced in a program that imports this one, and that a program whose type keeps them can be released (test/importer.sh).

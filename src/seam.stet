@@ -23,7 +23,7 @@ Conflict is Shown {
   }
 }
 
-// These are ready-made rules to pass to `paste`, `joined` or `put_down`.
+// These are ready-made rules to pass to `paste`, `joined`, `joined_at` or `put_down`.
 
 pub fn keep_existing<Position: Owned, Value: Owned + Copy>(
   disagreement: Disagreement<Position, Value>,
