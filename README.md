@@ -130,43 +130,62 @@ Pass `keep_existing`, `use_incoming`, `refuse_edge` or `refuse_corner` (which fa
 Values are compared with `==`, so two NaNs don't agree. To say "no data", store an optional, such as a `Flow?` or an `F64?`.
 
 ## What's proved
-These hold for any size.
+These hold for any size, within the limits under "Where the proofs stop".
+
+### Reading and setting
 - Neighboring cells see the same edge, reversed for the opposite side, and the same corners at its ends.
 - A finite `Flow` that leaves one cell enters the other in full, and whoever may leave through a `Passage` may enter on its other side. A mirror turns neither around.
 - Setting a cell, an edge or a corner stores that value and changes nothing else. It fails only outside the grid. Editing a cell or a corner in place changes nothing else either.
-- A transform takes each cell where its name says, and each edge and corner goes along with its cells. An edge looks the same from its cell afterward, apart from `mirrored`.
-- Four quarter turns, two identical mirrorings, or a transform and its inverse restore everything.
+- `filled` puts its values everywhere, with its edge value seen looking east or south.
+- `cells`, `edges`, `corners` and `border` list each of their positions once, and `region` has exactly the cells that match.
+
+### Cropping and turning
 - A crop has exactly the values of its rectangle, and fails only if that doesn't fit.
-- Away from the seam, a paste has the patch's values inside and the old ones outside, and a join has both grids' values in their places. A paste that fails changes nothing.
-- At every place on a paste's or a join's seam, the existing value stays if the two are equal, and otherwise the rule's answer does. That's its answer for the position, the two values and the direction that "Seams" describes. If the grids fit, the call fails exactly when a rule refuses a place where they differ.
-- With `keep_existing`, no edge or corner of a seam changes, seen from either side. With `refuse_edge` and `refuse_corner`, a patch that fits is accepted exactly if it agrees all around its rim.
-- A join at an offset gives the smallest rectangle that holds both grids. Each of their cells is in it once, where the offset puts it, and every other cell has the filler's value. An edge or a corner has a grid's value if only that grid has it, and the filler's if neither does. Where both do, it's settled as on any seam. The call fails exactly when the sides don't touch or a rule refuses a place that differs.
-- With `keep_existing`, all of a grid's edges and corners survive a join at an offset, whatever the filler.
-- With equally long sides and an offset of 0, `joined_at` is accepted exactly where `joined` is, and gives the same grid.
-- `filled` puts its values everywhere. `cells`, `edges`, `corners` and `border` list each of their positions once, and `region` has exactly the cells that match.
+- A transform takes each cell where its name says, and each edge and corner goes along with its cells. An edge looks the same from its cell afterward, except that a mirroring applies `mirrored` to it.
+- Four quarter turns, two identical mirrorings, or a transform and its inverse restore everything.
+
+### Pasting, joining and putting down
+All of these calls settle a seam in the same way.
+- Where the two values are equal, the existing one stays. Elsewhere the rule's answer does, and the rule is given the position and values that "Seams" describes.
+- A call fails exactly when a rule refuses a place that differs, or something doesn't fit: a patch or a piece overhangs, a plain join's sides differ in length, or the sides of a join at an offset don't touch. The grid is then unchanged.
+- With `keep_existing`, the existing grid keeps every edge and corner of the seam, seen from either side.
+- With `refuse_edge` and `refuse_corner`, a patch that fits is accepted exactly if it agrees all around its rim.
+
+Away from the seam:
+- A paste has the patch's values inside and the old ones outside.
+- A join has both grids' values in their places.
+- A join at an offset gives the smallest rectangle that holds both grids. Each of their cells is in it once, where the offset puts it. The filler goes on just the cells, edges and corners that neither grid has, so it never replaces a wall.
+- Putting a piece down gives the grid the piece's cells, and the edges and corners inside it. Nothing else changes.
+
+Two pairs of calls are accepted in the same cases, and give the same grid:
+- `joined`, and `joined_at` with equally long sides and an offset of 0.
+- Putting down a piece that's a full rectangle, and pasting its crop.
+
+### Outlines and pieces
 - `outline` has exactly the edges with the region on one side only, each once.
 - `outline_loops` has those same edges, each once, in loops that are closed: each edge ends where the next one starts, and the last where the first does. No loop crosses between cells that only touch at a corner.
-- `reachable` has every cell that can be reached from the start, and no other. It always ends. It fails if the start is outside the grid, and otherwise only if the test can fail.
+- `reachable` has every cell that can be reached from the start, and no other. It always ends. With a test that can't fail, it fails exactly when the start is outside the grid.
 - A lifted piece has exactly the chosen cells, with their edges and corners, in the smallest rectangle that holds them, and `lifted` says where that lay. It fails only if a cell is outside the grid. `cells` has exactly the piece's cells.
 - Lifting cells and then turning the piece gives the same piece as turning the grid and then lifting those cells. Each value ends up where `cell_after`, `edge_after` or `corner_after` says.
-- Putting a piece down changes nothing but its own cells and their edges and corners. Off the seam those have the piece's values, and on it what stays is decided as for a paste, looking into the piece. The call fails exactly when a cell would fall outside or a rule refuses a place that differs, and then changes nothing.
-- A piece that's a full rectangle is accepted exactly where its crop is, and leaves the same grid.
-- Picking out, lifting, turning and putting down never panic.
-- Reading, setting, listing, cropping, transforming, pasting, the plain join and outlining never panic, whatever position they're given. Nor does `filled`, or `joined_at` at any offset, for a result of up to 2^56 corners.
+
+### No panics
+- Reading, setting, listing, cropping, transforming, pasting, the plain join, outlining, picking out, lifting and putting down never panic, whatever position they're given.
+- Nor does `filled`, or `joined_at` at any offset, for a result of up to 2^56 corners.
 
 ### Where the proofs stop
-- They're made for a stand-in type, of which only its traits' laws are known, and whose equal values are identical. Pastes, joins and putting down are also proved for floats, where 0.0 equals -0.0 and a NaN equals nothing.
+- They're made for a stand-in for your types, whose values are `==` only if they're identical. Floats aren't like that, since 0.0 equals -0.0 and a NaN equals nothing. So what one paste, join or putting down does is also proved for `F64` and `Flow`. It isn't for other such types, like a `Flow?` or a `Set`, and the two pairs of calls are only compared for the stand-in.
+- "The same" and "restore" mean that every value is identical. A grid that holds a NaN still isn't `==` to itself.
 - What they say of a rule's answers, or of `region`'s or `reachable`'s test, only covers a closure that has no effects and edits nothing.
-- What they say of putting down assumes that a piece has just its cells' edges and corners, in the smallest rectangle. That's proved of `lifted` and kept by `transformed`, which are the only ways to get one.
 - They assume that memory doesn't run out, and that your closures and your type's `reversed` and `mirrored` return. They don't say how long a call takes.
 - They don't rule out a panic in `filled_by`, or in arithmetic on positions, such as `neighbor`, `end` and `cell_after`.
+- For putting down, they assume that a piece has just its cells' edges and corners, in the smallest rectangle. That's proved of every piece that `lifted` or `transformed` returns, and there's no other way to get one.
 
 ## What's only tested
-- How often a rule is called, and in what order: once for each place that differs, edges before corners, and not again after a failure. It's proved of the step that `paste`, `joined`, `joined_at` and `put_down` share that an edge's refusal wins over a corner's, but that they pass on that same failure is only tested.
-- That a full rectangle's rules are asked in the same order as its crop's, that no rule is asked about a piece that overhangs, and which edges `reachable` asks about.
-- That at offset 0 `joined_at` asks its rules the same questions as `joined`, in the same order, and that it asks none if the sides don't touch.
+- How often a rule is called, and in what order: once for each place that differs, edges before corners, and not again after a failure. No rule is called if something doesn't fit.
+- What a call fails with: `OutOfBounds` or `LengthMismatch` if something doesn't fit, and otherwise the first failure of a rule. That includes what each failure holds, and its message.
+- That `joined_at` at offset 0 asks its rules the same questions as `joined`, in the same order, and that a full rectangle asks the same as its crop.
+- Which edges `reachable` asks about.
 - That `==` finds pieces with the same shape and values equal, wherever they came from.
-- That sides that don't touch fail with `OutOfBounds`, what that and `LengthMismatch` hold, and each failure's message.
 - Rules that have effects, and the order in which `filled_by` asks for values and `edges` lists them.
 - That each `Passage` lets people through as its name says, that a `Bool` or an `Undirected` is the same from both sides, and that an optional is reversed and mirrored as its value is.
 - That the laws of an edge type are enforced in a program that imports this one, and that a program whose type keeps them can be released (test/importer.sh).
