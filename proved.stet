@@ -1,8 +1,8 @@
 // Laws that span several calls. This file is only here for its proofs, and users can't import it.
 import ./wallgrid {
-  Cell, Corner, Disagreement, Edge, EdgeValue, Filler, Flow, Grid, Passage, Piece, Side, Transform,
-  a_full_rectangle_is_its_crop, edge_value_laws, keep_existing, outline, outline_loops,
-  refuse_corner, refuse_edge, same_values_same_grid, there_is_one_way_to_lift,
+  Cell, Corner, Disagreement, Edge, EdgeValue, Filler, Flow, Grid, OutOfBounds, Passage, Piece,
+  Side, Transform, a_full_rectangle_is_its_crop, edge_value_laws, keep_existing, outline,
+  outline_loops, refuse_corner, refuse_edge, same_values_same_grid, there_is_one_way_to_lift,
   turning_a_lift_gives_a_lift,
 }
 
@@ -72,6 +72,24 @@ pub fn fill<C: Owned + Copy, E: EdgeValue, K: Owned + Copy>(
   claim never panics
 
   Grid.filled(width, height, cell, edge, corner)
+}
+
+// Any whole numbers give a crop of exactly that size, or a failure that has the grid's size.
+pub fn crop_anything<C: Owned + Copy, E: EdgeValue, K: Owned + Copy>(
+  grid: Grid<C, E, K>,
+  at: Cell,
+  width: Int,
+  height: Int,
+) -> Grid<C, E, K> fails OutOfBounds {
+  claim never panics
+  claim succeeds
+    == (0 <= at.x <= at.x + width <= grid.width and 0 <= at.y <= at.y + height <= grid.height)
+  claim if succeeds { result.width == width and result.height == height }
+  claim if fails problem {
+    problem == OutOfBounds { width: grid.width, height: grid.height }
+  }
+
+  grid.cropped(at, width, height)
 }
 
 // Editing a cell's value in place is the same as setting it.
