@@ -33,7 +33,7 @@ demo/main.stet is a longer program, which draws its plans as text.
 | `cell(at)`, `edge(at)`, `corner(at)` | Return a value, or none outside the grid. A cell's or a corner's can be edited in place, and an edge's is a copy. |
 | `set_cell`, `set_edge`, `set_corner` | Replace a value, or fail with `OutOfBounds`. |
 | `cells()`, `edges()`, `corners()`, `border(side)` | List positions, each once. |
-| `cropped(at, width, height)` | Copies a rectangle with its rim, or fails with `OutOfBounds`. |
+| `cropped(at, width, height)` | Copies a rectangle with its rim. It fails with `OutOfBounds` if a size is negative or the rectangle doesn't fit. A size may be 0. |
 | `transformed(how)` | Makes a turned copy: `:rotate_clockwise`, `:rotate_half`, `:rotate_counterclockwise`, `:mirror_left_right`, `:mirror_top_bottom`, `:mirror_diagonal` or `:mirror_antidiagonal`. |
 | `cell_after(how, at)`, `edge_after`, `corner_after` | Say where a position ends up in that copy. |
 | `paste(patch, at, edge_rule, corner_rule)` | Overwrites a rectangle in place. The patch's whole rim is the seam. It fails with `OutOfBounds` if the patch overhangs. |
@@ -140,7 +140,7 @@ These hold for any size, within the limits under "Where the proofs stop".
 - `cells`, `edges`, `corners` and `border` list each of their positions once, and `region` has exactly the cells that match.
 
 ### Cropping and turning
-- A crop has exactly the values of its rectangle, and fails only if that doesn't fit.
+- A crop takes any whole numbers as its position and size. It has exactly the values of its rectangle, or fails with `OutOfBounds` and the grid's size. It fails only if a size is negative or the rectangle doesn't fit.
 - A transform takes each cell where its name says, and each edge and corner goes along with its cells. An edge looks the same from its cell afterward, except that a mirroring applies `mirrored` to it.
 - Four quarter turns, two identical mirrorings, or a transform and its inverse restore everything.
 
@@ -194,4 +194,4 @@ Two pairs of calls are accepted in the same cases, and give the same grid:
 Crops, transforms, pastes, joins and pieces are also compared with a plain drawing (tests/drawing.tests), and outlines and picking out with plain models.
 
 ## What's checked at run time
-A size that's negative or too large panics, and so does a position that would overflow an Int, as in `Cell(Int.max_value(), 0).neighbor(:east)`.
+Making a grid with a size that's negative or too large panics, and so does a position that would overflow an Int, as in `Cell(Int.max_value(), 0).neighbor(:east)`.

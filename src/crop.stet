@@ -3,11 +3,11 @@
 part of wallgrid
 
 // Returns a copy of the rectangle whose north-west cell is `at`, with the edges and corners on its
-// rim.
-pub fn Grid.cropped(self, at: Cell, width: Size, height: Size) -> Grid<C, E, K> fails OutOfBounds {
+// rim. It fails if a size is negative, or the rectangle doesn't fit.
+pub fn Grid.cropped(self, at: Cell, width: Int, height: Int) -> Grid<C, E, K> fails OutOfBounds {
   claim never panics
-  claim succeeds
-    == (0 <= at.x and at.x + width <= @width and 0 <= at.y and at.y + height <= @height)
+  claim succeeds == (0 <= at.x <= at.x + width <= @width and 0 <= at.y <= at.y + height <= @height)
+  claim if fails problem { problem == OutOfBounds { width: @width, height: @height } }
   claim if succeeds { result.width == width and result.height == height }
   claim if succeeds {
     every cell: Cell { @shows_cell(result, at, cell) }
@@ -32,8 +32,8 @@ pub fn Grid.cropped(self, at: Cell, width: Size, height: Size) -> Grid<C, E, K> 
   )
 }
 
-fn Grid.has_room(self, at: Cell, width: Size, height: Size) -> Bool {
-  0 <= at.x <= @width - width and 0 <= at.y <= @height - height
+fn Grid.has_room(self, at: Cell, width: Int, height: Int) -> Bool {
+  width >= 0 and height >= 0 and 0 <= at.x <= @width - width and 0 <= at.y <= @height - height
 }
 
 // These three say that what `piece` has at a position is also found in this grid, where the piece's

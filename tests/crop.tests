@@ -11,10 +11,10 @@ test "a crop keeps the walls on its rim" {
 
 test "every crop of a small grid matches cutting its drawing" {
   grid = numbered(3, 2)
-  (x, y, width, height) = (each(-1..5), each(-1..4), each(0..5), each(0..4))
+  (x, y, width, height) = (each(-1..5), each(-1..4), each(-2..5), each(-2..4))
   var cut = slide(draw(grid), -x, -y)
   cut.retain((point, _) => 0 <= point.0 <= 2 * width and 0 <= point.1 <= 2 * height)
-  if cut.size == (2 * width + 1) * (2 * height + 1) {
+  if width >= 0 and height >= 0 and cut.size == (2 * width + 1) * (2 * height + 1) {
     expect draw(grid.cropped(Cell(x, y), width, height)) == cut
   } else {
     expect grid.cropped(Cell(x, y), width, height) fails OutOfBounds { width: 3, height: 2 }
