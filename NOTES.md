@@ -15,6 +15,8 @@
 9. Picking out gives every cell that can be reached, and no other.
 10. With equally long sides and an offset of 0, a join at an offset gives what the plain join gives, and my rules are asked the same questions.
 11. After a join at an offset, each cell of the two grids is in the result once, where the offset puts it, and every other cell is spare.
+12. No position or size makes a crop end my program. It gives exactly its rectangle, or fails as out of bounds.
+13. An edge type that breaks a law doesn't get into my release, wherever it comes from.
 
 ## Other rules
 - "Square" means the cells, so a grid may be any rectangle.

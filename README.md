@@ -120,7 +120,7 @@ Door is EdgeValue {
 }
 ```
 
-`reversed` and `mirrored` each have to undo themselves, and their order mustn't matter. Your program's proofs check that for your type. A generic type that holds another edge value, say in a field `way: E`, has to pass the laws on with `spec fn keeps_laws(self) -> Bool { @way.keeps_laws() }`.
+`reversed` and `mirrored` each have to undo themselves, and their order mustn't matter. `stet prove` and `stet release` check that for each edge type that your program makes a grid of, even one from another package, and you needn't add anything. A generic type that holds another edge value, say in a field `way: E`, has to pass the laws on with `spec fn keeps_laws(self) -> Bool { @way.keeps_laws() }`.
 
 ## Seams
 A rule is only called where the two grids, or the grid and the piece, differ. It gets a `Disagreement { at, existing, incoming }`, and returns the value that stays. Edges are seen from the existing grid, looking toward the incoming one or into the piece, so a rule means the same on every side. The grid's own border is part of a seam too. A patch with no width or no height has no inside to look into, so its edges are seen looking east or south, as `filled` sees them.
@@ -188,7 +188,7 @@ Two pairs of calls are accepted in the same cases, and give the same grid:
 - That `==` finds pieces with the same shape and values equal, wherever they came from.
 - Rules that have effects, and the order in which `filled_by` asks for values and `edges` lists them.
 - That each `Passage` lets people through as its name says, that a `Bool` or an `Undirected` is the same from both sides, and that an optional is reversed and mirrored as its value is.
-- That the laws of an edge type are enforced in a program that imports this one, and that a program whose type keeps them can be released (test/importer.sh).
+- That the laws of an edge type are enforced in a program that imports this one, and that a program whose type keeps them can be released (test/importer.sh), even if the type comes from a third package (test/packaged_door.sh).
 - The running times given above, and only loosely: each kind of call is made on a million cells, within a limit that a quadratic one would miss (test/large.sh). A piece of a million cells is picked out and moved in under ten seconds, and so is a small one, 10,000 times, in a grid of that size (test/large_pieces.sh).
 
 Crops, transforms, pastes, joins and pieces are also compared with a plain drawing (tests/drawing.tests), and outlines and picking out with plain models.

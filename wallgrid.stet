@@ -4,6 +4,7 @@
 pub module
 
 import type_parts { Optional }
+import ./src/edge_laws
 import ./src/plane { Plane, same_values_same_plane }
 
 part src/positions

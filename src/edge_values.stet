@@ -17,14 +17,9 @@ pub trait EdgeValue: Owned + Copy {
   // calls that return, so a type may negate an Int although that could overflow.
   spec keeps_laws(self) -> Bool {
     claim result
-    claim if @reversed() returns other and other.reversed() returns back { identical(back, self) }
-    claim if @mirrored() returns image and image.mirrored() returns back { identical(back, self) }
-    claim if @mirrored() returns image
-        and image.reversed() returns one
-        and @reversed() returns other
-        and other.mirrored() returns two {
-      identical(one, two)
-    }
+    claim edge_laws.reversal_undoes_itself(self)
+    claim edge_laws.mirroring_undoes_itself(self)
+    claim edge_laws.order_does_not_matter(self)
 
     true
   }
