@@ -77,7 +77,7 @@ pub fn Grid.filled_by<C: Owned + Copy, E: EdgeValue, K: Owned + Copy, F>(
     }
   }
 
-  edge_laws.enforce<E>()
+  edge_laws.enforce<E>([])
   Grid {
     width,
     height,
