@@ -30,7 +30,7 @@ OutOfBounds is Shown {
 }
 
 // Makes a grid with the same values everywhere. `edge` is what's seen looking east or south.
-pub fn Grid.filled(width: Size, height: Size, cell: C, edge: E, corner: K) -> Grid<C, E, K> {
+pub inline fn Grid.filled(width: Size, height: Size, cell: C, edge: E, corner: K) -> Grid<C, E, K> {
   claim result.width == width and result.height == height
   claim every at: Cell {
     if result.has_cell(at) { identical(result.cell(at), some(cell)) }
@@ -43,6 +43,17 @@ pub fn Grid.filled(width: Size, height: Size, cell: C, edge: E, corner: K) -> Gr
   claim every at: Corner {
     if result.has_corner(at) { identical(result.corner(at), some(corner)) }
   }
+
+  Grid.uniform(width, height, cell, edge, corner)
+}
+
+// A program under `must not panic` has to prove this `require`, and `filled` is inline so that it
+// can do that from the sizes at each call. If `filled` had the `require` itself, a program under
+// `must only panic explicitly` would have to prove it too.
+fn Grid.uniform(width: Size, height: Size, cell: C, edge: E, corner: K) -> Grid<C, E, K> {
+  require (width + 1) * (height + 1) <= 1 << 56
+  claim never panics
+  claim result.width == width and result.height == height
 
   Grid.filled_by(width, height, _ => cell, _ => edge, _ => corner)
 }
@@ -179,9 +190,15 @@ fn Grid.out_of_bounds(self) -> OutOfBounds { OutOfBounds { width: @width, height
 
 // These are for positions that are known to be in the grid.
 
-fn Grid.cell_at(self, cell: Cell) -> edit C { @cell_values.at(cell.x, cell.y) }
+fn Grid.cell_at(self, cell: Cell) -> edit C {
+  require @has_cell(cell)
+
+  @cell_values.at(cell.x, cell.y)
+}
 
 fn Grid.edge_at(self, edge: Edge) -> E {
+  require @has_edge(edge)
+
   Cell { x, y } = edge.cell
   match edge.side {
     :north => @southward.at(x, y).reversed()
@@ -192,6 +209,8 @@ fn Grid.edge_at(self, edge: Edge) -> E {
 }
 
 fn Grid.put_edge(edit self, edge: Edge, take value: E) {
+  require @has_edge(edge)
+
   Cell { x, y } = edge.cell
   match edge.side {
     :north => @southward.set(x, y, value.reversed())
@@ -201,4 +220,8 @@ fn Grid.put_edge(edit self, edge: Edge, take value: E) {
   }
 }
 
-fn Grid.corner_at(self, corner: Corner) -> edit K { @corner_values.at(corner.x, corner.y) }
+fn Grid.corner_at(self, corner: Corner) -> edit K {
+  require @has_corner(corner)
+
+  @corner_values.at(corner.x, corner.y)
+}

@@ -108,7 +108,9 @@ pub fn Grid.joined_at<C: Owned + Copy, E: EdgeValue + Equal, K: Owned + Copy + E
   height = ours.y + max(@height, at.y + other.height)
   prove width == max(self_at.x + @width, other_at.x + other.width)
   prove height == max(self_at.y + @height, other_at.y + other.height)
-  var both = Grid.filled(width, height, filler.cell, filler.edge, filler.corner)
+
+  // A caller's `claim never panics` covers this call's `require`, but not one inside `filled`.
+  var both = Grid.uniform(width, height, filler.cell, filler.edge, filler.corner)
   both.overwrite(other, at.shifted(ours.x, ours.y))
   both.overwrite(self, ours)
   prove every (edge, _) in seam.edges { @has_edge(edge) }

@@ -45,6 +45,7 @@ pub fn Grid.lifted(self, cells: Set<Cell>) -> (Piece<C, E, K>, Cell) fails OutOf
 
 // The north-west cell, width and height of the smallest rectangle that holds these cells.
 fn bounds(cells: Set<Cell>) -> (Cell, Size, Size) {
+  require every cell in cells { 0 <= cell.x < 1 << 56 and 0 <= cell.y < 1 << 56 }
   claim is_bounded_by(cells, result.0, result.1, result.2)
   claim if cells.is_empty() { result.0 == Cell(0, 0) }
 

@@ -59,19 +59,22 @@ pub fn Cell.new(x: Int, y: Int) -> Cell { Cell { x, y } }
 
 pub fn Corner.new(x: Int, y: Int) -> Corner { Corner { x, y } }
 
-pub fn Cell.neighbor(self, side: Side) -> Cell { Cell(@x + side.dx, @y + side.dy) }
+// The arithmetic below is inline, so that a program under `must not panic` can use it on any
+// position that it knows to be in range.
+
+pub inline fn Cell.neighbor(self, side: Side) -> Cell { Cell(@x + side.dx, @y + side.dy) }
 
 pub fn Cell.edge(self, side: Side) -> Edge { Edge { cell: self, side } }
 
-pub fn Cell.corner(self, diagonal: Diagonal) -> Corner {
+pub inline fn Cell.corner(self, diagonal: Diagonal) -> Corner {
   Corner(@x + diagonal.dx, @y + diagonal.dy)
 }
 
 // The same edge, as the cell on its other side sees it.
-pub fn Edge.opposite(self) -> Edge { @cell.neighbor(@side).edge(@side.opposite()) }
+pub inline fn Edge.opposite(self) -> Edge { @cell.neighbor(@side).edge(@side.opposite()) }
 
 // An edge runs clockwise around its cell, from `start` to `end`.
-pub fn Edge.start(self) -> Corner {
+pub inline fn Edge.start(self) -> Corner {
   @cell.corner(match @side {
     :north => :north_west
     :east => :north_east
@@ -80,7 +83,7 @@ pub fn Edge.start(self) -> Corner {
   })
 }
 
-pub fn Edge.end(self) -> Corner { @cell.edge(@side.clockwise()).start() }
+pub inline fn Edge.end(self) -> Corner { @cell.edge(@side.clockwise()).start() }
 
 fn Cell.shifted(self, dx: Int, dy: Int) -> Cell { Cell(@x + dx, @y + dy) }
 
