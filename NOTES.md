@@ -17,6 +17,7 @@
 11. After a join at an offset, each cell of the two grids is in the result once, where the offset puts it, and every other cell is spare.
 12. No position or size makes a crop end my program. It gives exactly its rectangle, or fails as out of bounds.
 13. An edge type that breaks a law doesn't get into my release, wherever it comes from.
+14. What README.md promises to a program that imports the package is true in such a program, and its examples work as shown.
 
 ## Other rules
 - "Square" means the cells, so a grid may be any rectangle.

@@ -129,6 +129,53 @@ Pass `keep_existing`, `use_incoming`, `refuse_edge` or `refuse_corner` (which fa
 
 Values are compared with `==`, so two NaNs don't agree. To say "no data", store an optional, such as a `Flow?` or an `F64?`.
 
+## Programs that must not panic
+A program that says `must not panic` can be released if it knows that the grids it makes are small. Other programs need none of this.
+
+```stet
+import acme/wallgrid { Cell, Filler, Grid, Passage, keep_existing }
+
+must not panic
+
+type Length = Int where 0 <= it <= 1000
+type Plan = Grid<Int, Passage, Bool>
+
+fn numbered(width: Length, height: Length) -> Plan {
+  claim never panics
+
+  Grid.filled_by(width, height, cell => cell.x, _ => Passage.wall, _ => false)
+}
+
+fn with_wing(house: Plan, wing: Plan, offset: Int) -> Plan {
+  require house.width <= 1000, house.height <= 1000, wing.width <= 1000, wing.height <= 1000
+  claim never panics
+
+  lawn = Filler { cell: 0, edge: Passage.open, corner: false }
+  house.joined_at(wing, :east, offset, lawn, keep_existing, keep_existing)
+}
+
+fn main() {
+  // Test a size from outside once. A constant needs no test.
+  size = Length.of(Env.args().size + 2) else return
+  wing = Grid.filled(size, 1, 7, Passage.wall, false)
+  house = numbered(size, size).transformed(:rotate_half)
+  Console.print("{house.cell(Cell(0, 0)) == 1}")  // true
+
+  if house.width > 1000 or house.height > 1000 { return }
+  Console.print("{with_wing(house, wing, 1).width}")  // 4
+}
+```
+
+| Call | What it needs |
+|-|-|
+| `filled` | Sizes that are known to be small where it's called, such as constants or `Length`s. |
+| `neighbor`, `Cell.corner`, `Edge.opposite`, `start`, `end` | A position that's known to be short of the ends of Int's range. |
+| `filled_by`, `joined_at` | A function of your own, as above, that limits the sizes and says `claim never panics`. |
+| `cell_after`, `edge_after`, `corner_after` | Such a function too, which tests or requires that the position is in the grid or the piece. |
+| Every other call | Nothing, whatever the sizes and positions. |
+
+Keep those functions to little more than the one call, and limit a grid's size there by `require`. If such a call is made anywhere else, the release may refuse it, along with others that share its code, such as `transformed`. Your own closures, `reversed` and `mirrored` mustn't panic either, and Stet doesn't let such a program compare values of a recursive type, as a seam would. The first release may take a minute or so, since it repeats some of the package's proofs for your types.
+
 ## What's proved
 These hold for any size, within the limits under "Where the proofs stop".
 
@@ -189,6 +236,8 @@ Two pairs of calls are accepted in the same cases, and give the same grid:
 - Rules that have effects, and the order in which `filled_by` asks for values and `edges` lists them.
 - That each `Passage` lets people through as its name says, that a `Bool` or an `Undirected` is the same from both sides, and that an optional is reversed and mirrored as its value is.
 - That the laws of an edge type are enforced in a program that imports this one, and that a program whose type keeps them can be released (test/importer.sh), even if the type comes from a third package (test/packaged_door.sh).
+- That a program that must not panic can be released (test/no_panics.sh). Every kind of call is tried for four sets of types, including floats, optionals and sets (slow/no_panics_in_any_call.sh, which is run by hand).
+- That the programs on this page are released, and print what their comments say (test/readme.sh).
 - The running times given above, and only loosely: each kind of call is made on a million cells, within a limit that a quadratic one would miss (test/large.sh). A piece of a million cells is picked out and moved in under ten seconds, and so is a small one, 10,000 times, in a grid of that size (test/large_pieces.sh).
 
 Crops, transforms, pastes, joins and pieces are also compared with a plain drawing (tests/drawing.tests), and outlines and picking out with plain models.
