@@ -122,6 +122,29 @@ Door is EdgeValue {
 
 `reversed` and `mirrored` each have to undo themselves, and their order mustn't matter. `stet prove` and `stet release` check that for each edge type that your program makes a grid of, even one from another package, and you needn't add anything. A generic type that holds another edge value, say in a field `way: E`, has to pass the laws on with `spec fn keeps_laws(self) -> Bool { @way.keeps_laws() }`.
 
+**The laws have to hold exactly, and a plain build doesn't check them.** Nor do `stet check`, `stet run` or `stet test`. Say that a door's place along its wall is a float from 0 to 1, reversed as `1.0 - @at`. That builds without a warning, but it rounds, so 0.1 set on a west edge reads back as 0.09999999999999998. Only the proofs refuse it. A whole number, such as a percentage, does the job:
+
+```stet
+import acme/wallgrid { Cell, EdgeValue, Grid }
+
+type Percent = Int where 0 <= it <= 100
+
+// How far along the wall it is, from the left.
+data Door { at: Percent }
+
+Door is EdgeValue {
+  fn reversed(self) -> Door { Door { at: 100 - @at } }
+  fn mirrored(self) -> Door { Door { at: 100 - @at } }
+}
+
+fn main() {
+  var plan = Grid.filled(2, 1, "hall", Door { at: 50 }, false)
+  plan.set_edge(Cell(1, 0).edge(:west), Door { at: 10 })
+  Console.print("{plan.edge(Cell(1, 0).edge(:west)) == Door { at: 10 }}")  // true
+  Console.print("{plan.edge(Cell(0, 0).edge(:east)) == Door { at: 90 }}")  // true
+}
+```
+
 ## Seams
 A rule is only called where the two grids, or the grid and the piece, differ. It gets a `Disagreement { at, existing, incoming }`, and returns the value that stays. Edges are seen from the existing grid, looking toward the incoming one or into the piece, so a rule means the same on every side. The grid's own border is part of a seam too. A patch with no width or no height has no inside to look into, so its edges are seen looking east or south, as `filled` sees them.
 

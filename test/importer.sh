@@ -50,6 +50,31 @@ expect_refused "reversal doesn't undo itself" '..self, is_out: true' "$mirrored"
 expect_refused "mirroring doesn't undo itself" '..self, is_out: not @is_out' '..self, is_left: true'
 expect_refused "reversal and mirroring depend on their order" 'is_out: @is_left, is_left: @is_out' "$mirrored"
 
+# The laws have to hold exactly, so a reversal that rounds is refused, although it builds.
+cat >src/main.stet <<'STET'
+import acme/wallgrid { Cell, EdgeValue, Grid }
+
+data Door { at: F64 }
+
+Door is EdgeValue {
+  fn reversed(self) -> Door { Door { at: 1.0 - @at } }
+}
+
+fn main() {
+  var plan = Grid.filled(2, 1, 0, Door { at: 0.5 }, 0)
+  plan.set_edge(Cell(1, 0).edge(:west), Door { at: 0.1 })
+  if plan.edge(Cell(1, 0).edge(:west)) is some(door) { Console.print("{door.at}") }
+}
+STET
+stet build >report 2>&1 || { cat report; exit 1; }
+tmp/main >found
+echo 0.09999999999999998 | diff - found
+if stet release >report 2>&1 || ! grep -q 'keeps_laws<Door>' report; then
+  echo "a type whose reversal rounds wasn't refused for breaking a law:"
+  cat report
+  exit 1
+fi
+
 # A lawful program has to be able to ship, whichever calls it makes. The package's own proofs don't
 # show that, since some kinds of claim are proved again for each importer's types. Traffic's
 # reversal can overflow, and Toll is generic.
