@@ -26,7 +26,6 @@
 - A loop never crosses between cells that only touch at a corner. If other cells connect them, they may still be on one loop, which then passes that corner twice.
 - A grid may have no width or no height. It's then a line of edges and corners, and can be cropped out, pasted and joined like any other.
 - An edge on the border can be read and set from the cell just outside the grid too. That's how a paste names it to a rule, or in a `Conflict`, when it looks into the patch from there, as in "the south edge of cell (0, -1)".
-- A transform moves the values on cells and corners, but doesn't change them. A caller turns one that has a direction by `Side.transformed`.
 - Joining on the north or west, or at a negative offset, moves the existing cells, since a grid starts at (0, 0). A rule is still told positions in the existing grid.
 - In a join at an offset, a grid with no width or no height keeps its line of edges and corners, even between spare cells, and the result is large enough to hold it.
 - If the sides of a join at an offset don't touch, its `OutOfBounds` has the existing grid's size.

@@ -45,6 +45,31 @@ demo/main.stet is a longer program, which draws its plans as text.
 
 Reading or setting a value takes constant time. The other calls take time in proportion to the grid that they make or list, the patch or the region.
 
+## Directions on cells and corners
+A transform moves the values on cells and corners without changing them, in a grid or a piece. Only edge values turn. So if a cell holds a direction, turn it yourself with `Side.transformed`, which takes the same transform:
+
+```stet
+import acme/wallgrid { Cell, Grid, Passage, Side }
+
+fn main() {
+  // The cell's arrow points at its exit.
+  var plan = Grid.filled(1, 1, Side.east, Passage.wall, false)
+  plan.set_edge(Cell(0, 0).edge(:east), :exit_only)
+
+  var turned = plan.transformed(:rotate_clockwise)
+  Console.print("{turned.edge(Cell(0, 0).edge(:south)) == :exit_only}")  // true: the exit has turned
+  Console.print("{turned.cell(Cell(0, 0)) == :east}")  // true: the arrow hasn't
+
+  for cell in turned.cells() {
+    if edit turned.cell(cell) is some(arrow) { arrow = arrow.transformed(:rotate_clockwise) }
+  }
+
+  Console.print("{turned.cell(Cell(0, 0)) == :south}")  // true
+}
+```
+
+For corners, use `corners()` and `corner(at)` in the same way. A piece's values can't be edited, so turn those in the grid, once the piece is put down.
+
 ## Joining at an offset
 `joined_at` joins a wing to part of a wall. On the east or west, `offset` is how many cells south of the grid's first row the other's first row lies. On the north or south, it's how many cells east of the grid's first column the other's lies. It may be negative.
 

@@ -58,3 +58,12 @@ test "a position can be followed through a transform" {
   turned = side.transformed(transform)
   expect (turned.dx, turned.dy) == moved(transform, side.dx, side.dy)
 }
+
+test "a direction on a cell or a corner moves without turning" {
+  var plan = Grid.filled(1, 1, Side.east, Passage.wall, Side.east)
+  plan.set_edge(Cell(0, 0).edge(:east), :exit_only)
+  turned = plan.transformed(:rotate_clockwise)
+  expect turned.edge(Cell(0, 0).edge(:south)) == :exit_only
+  expect turned.cell(Cell(0, 0)) == :east and turned.corner(Corner(0, 0)) == :east
+  expect Side.east.transformed(:rotate_clockwise) == :south
+}
