@@ -1,7 +1,7 @@
 # Notes
 
 ## Open questions about the spec
-- In a join at an offset, what does an edge or a corner hold if a spare cell shares it with one of the two grids? The ticket says that spare cells get the filler "with their edges and corners", but rule 3 says that a cell keeps its own, and none of the ticket's cases tells the two apart. Rule 3 wins for now: the grid's value stays and no rule is asked, so an open filler can't knock out an outer wall.
+None.
 
 ## Rules that must always hold
 1. Neighboring cells see the same edge, with a directed value reversed for the opposite side, and the cells around a corner see the same corner.

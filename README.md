@@ -90,7 +90,7 @@ fn main() {
 ```
 
 - The result is the smallest rectangle that holds both, and starts at (0, 0). So the grid's cells move by the other's width or height for a join on the west or north, and along the side by `-offset` if that's positive.
-- A cell that comes from neither grid is spare. The `Filler` goes on those cells, and on the edges and corners that neither grid has. Its `edge` is what's seen looking east or south. An edge or a corner that a spare cell shares with a grid keeps that grid's value.
+- A cell that comes from neither grid is spare. The `Filler` goes on those cells, and on the edges and corners that neither grid has. Its `edge` is what's seen looking east or south. An edge or a corner that a spare cell shares with a grid keeps that grid's value, and no rule is asked about it.
 - The seam is the stretch that the two sides share, with both of its end corners. Rules are told positions in the grid as it was.
 - The sides have to touch, if only at a corner. Otherwise it fails with `OutOfBounds`, before any rule is asked.
 

@@ -51,6 +51,17 @@ test "a wing joins part of a wall, and the rules are asked where that part diffe
   expect plan.corners().all(corner => plan.corner(corner) == false)
 }
 
+test "a filler of walls doesn't close an opening that a spare cell shares with the house" {
+  var open_house = Grid.filled(3, 4, 0, Passage.wall, false)
+  open_house.set_edge(Cell(2, 0).edge(:east), :open)
+  walled_wing = Grid.filled(2, 2, 1, Passage.wall, false)
+
+  // These rules would fail the call if they were asked anything.
+  plan = open_house.joined_at(walled_wing, :east, 1, blank, refuse_edge, refuse_corner)
+  expect spare_cells(plan).has(Cell(3, 0))
+  expect plan.edge(Cell(3, 0).edge(:west)) == :open
+}
+
 test "the wing's values can be taken, or refused" {
   plan = house().joined_at(wing(), :east, 1, blank, use_incoming, use_incoming)
   expect plan.edge(Cell(3, 1).edge(:west)) == :wall
