@@ -264,7 +264,7 @@ Two pairs of calls are accepted in the same cases, and give the same grid:
 - Lifting cells and then turning the piece gives the same piece as turning the grid and then lifting those cells. Each value ends up where `cell_after`, `edge_after` or `corner_after` says.
 
 ### No panics
-- Reading, setting, listing, cropping, transforming, pasting, the plain join, outlining, picking out, lifting and putting down never panic, whatever position they're given.
+- Reading, setting, listing, cropping, transforming, pasting, the plain join, outlining, picking out, lifting and putting down never panic, whatever position they're given, or whatever size for a crop.
 - Nor does `filled`, or `joined_at` at any offset, for a result of up to 2^56 corners.
 
 ### Where the proofs stop
@@ -277,7 +277,7 @@ Two pairs of calls are accepted in the same cases, and give the same grid:
 
 ## What's only tested
 - How often a rule is called, and in what order: once for each place that differs, edges before corners, and not again after a failure. No rule is called if something doesn't fit.
-- What a call fails with: `OutOfBounds` or `LengthMismatch` if something doesn't fit, and otherwise the first failure of a rule. That includes what each failure holds, and its message.
+- What a call other than a crop fails with: `OutOfBounds` or `LengthMismatch` if something doesn't fit, and otherwise the first failure of a rule. That includes what each failure holds, and every failure's message.
 - That `joined_at` at offset 0 asks its rules the same questions as `joined`, in the same order, and that a full rectangle asks the same as its crop.
 - Which edges `reachable` asks about.
 - That `==` finds pieces with the same shape and values equal, wherever they came from.
