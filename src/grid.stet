@@ -51,7 +51,7 @@ pub inline fn Grid.filled(width: Size, height: Size, cell: C, edge: E, corner: K
 // can do that from the sizes at each call. If `filled` had the `require` itself, a program under
 // `must only panic explicitly` would have to prove it too.
 fn Grid.uniform(width: Size, height: Size, cell: C, edge: E, corner: K) -> Grid<C, E, K> {
-  require (width + 1) * (height + 1) <= 1 << 56
+  require width < 1 << 56, height < 1 << 56, (width + 1) * (height + 1) <= Int.max_value()
   claim never panics
   claim result.width == width and result.height == height
 
