@@ -1,5 +1,5 @@
 # wallgrid
-A Stet package for floor plans, mazes and flow simulations. It's a grid of square cells that stores one type on its cells, another on its edges and a third on its corners, and keeps all three aligned through cropping, rotation, mirroring, pasting and joining. A room of any shape can be picked out, lifted, turned and put down.
+A Stet package for floor plans, mazes and flow simulations. It's a rectangular grid of square cells that stores one type on its cells, another on its edges and a third on its corners, and keeps all three aligned through cropping, rotation, mirroring, pasting and joining. A room of any shape can be picked out, lifted, turned and put down.
 
 Add it to your project with `stet add PATH/TO/THIS/FOLDER acme/wallgrid`, using any scope that you like in place of `acme`.
 
@@ -37,7 +37,7 @@ demo/main.stet is a longer program, which draws its plans as text.
 | `transformed(how)` | Makes a turned copy: `:rotate_clockwise`, `:rotate_half`, `:rotate_counterclockwise`, `:mirror_left_right`, `:mirror_top_bottom`, `:mirror_diagonal` or `:mirror_antidiagonal`. |
 | `cell_after(how, at)`, `edge_after`, `corner_after` | Say where a position ends up in that copy. |
 | `paste(patch, at, edge_rule, corner_rule)` | Overwrites a rectangle in place. The patch's whole rim is the seam. It fails with `OutOfBounds` if the patch overhangs. |
-| `joined(other, side, edge_rule, corner_rule)` | Makes a larger grid. The shared line is the seam. It fails with `LengthMismatch` unless the two sides are equally long. |
+| `joined(other, side, edge_rule, corner_rule)` | Makes a larger grid, which starts at (0, 0), so joining on the north or west moves the existing cells. The shared line is the seam. It fails with `LengthMismatch` unless the two sides are equally long. |
 | `joined_at(other, side, offset, filler, edge_rule, corner_rule)` | Joins sides of any lengths. See "Joining at an offset". |
 | `region(matches)` | Returns the `Set<Cell>` whose values match. |
 | `outline(region)` | Lists the edges around any set of cells, as seen from inside. It needs no grid. |
@@ -122,13 +122,13 @@ fn main() {
 | `piece.width`, `piece.height` | The size of the smallest rectangle that holds it. Its positions count from that rectangle's north-west cell. |
 | `piece.cells()` | Returns its `Set<Cell>`, ready for `outline`. |
 | `piece.cell(at)`, `edge(at)`, `corner(at)` | Return a value, or none if it belongs to none of the piece's cells. |
-| `piece.transformed(how)`, `cell_after`, `edge_after`, `corner_after` | Work as they do on a grid. |
+| `piece.transformed(how)`, `cell_after`, `edge_after`, `corner_after` | Work as they do on a grid. Where a piece lay isn't part of it, so that position doesn't turn. |
 | `grid.put_down(piece, at, edge_rule, corner_rule)` | Overwrites the piece's cells in place, with each edge between two of them and each corner between four. Its other edges and corners are the seam, around holes too. `at` is for its rectangle's north-west cell. It fails with `OutOfBounds` if a cell would fall outside, so an empty piece goes anywhere. |
 
 Pieces with the same shape and values are equal, wherever they came from. `reachable` takes time in proportion to the cells that it reaches, and the other calls at most in proportion to the piece's rectangle, however large the grid is.
 
 ## Edge values
-`Bool` (a wall), `Passage` (a wall, an opening or a one-way door), `Flow` (an F64), `Undirected<T>` (a cost, a material or anything else with no direction) and optionals of them are ready to use. For a type of your own, say how it looks from the other side:
+`Bool` (a wall), `Passage` (a wall, an opening or a one-way door), `Flow` (an F64), `Undirected<T>` (a cost, a material or anything else with no direction) and optionals of them are ready to use. A plain number isn't an edge value, since a cost is the same from both sides and a flow isn't. For a type of your own, say how it looks from the other side:
 
 ```stet
 import acme/wallgrid { EdgeValue }
@@ -171,11 +171,11 @@ fn main() {
 ```
 
 ## Seams
-A rule is only called where the two grids, or the grid and the piece, differ. It gets a `Disagreement { at, existing, incoming }`, and returns the value that stays. Edges are seen from the existing grid, looking toward the incoming one or into the piece, so a rule means the same on every side. The grid's own border is part of a seam too. A patch with no width or no height has no inside to look into, so its edges are seen looking east or south, as `filled` sees them.
+A rule is only called where the two grids, or the grid and the piece, differ. It gets a `Disagreement { at, existing, incoming }`, and returns the value that stays. `at` is a position in the existing grid as it was, even if a join moves that grid. Edges are seen from the existing grid, looking toward the incoming one or into the piece, so a rule means the same on every side. The grid's own border is part of a seam too. A patch with no width or no height has no inside to look into, so its edges are seen looking east or south, as `filled` sees them.
 
 Pass `keep_existing`, `use_incoming`, `refuse_edge` or `refuse_corner` (which fail with a `Conflict` that says where), or a closure such as `seam => seam.existing or seam.incoming`. If a rule fails, so does the call, and the grid is unchanged.
 
-Values are compared with `==`, so two NaNs don't agree. To say "no data", store an optional, such as a `Flow?` or an `F64?`.
+Values are compared with `==`, and the existing one stays if they're equal. So 0.0 agrees with -0.0, and two NaNs don't agree. To say "no data", store an optional, such as a `Flow?` or an `F64?`.
 
 ## Programs that must not panic
 A program that says `must not panic` can be released if it knows that the grids it makes are small. Other programs need none of this.
