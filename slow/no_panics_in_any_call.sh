@@ -2,14 +2,7 @@
 # A program that must not panic can make every call, as the README says, on sizes that it only knows
 # to be small. Its release rules out the package's guards anew for its own types, so this tries
 # several kinds. It takes a few minutes. Run it from the package's folder.
-set -eu
-
-package=$PWD
-app=$(mktemp -d)
-trap 'rm -rf "$app"' EXIT
-cd "$app"
-stet new . tool empty >/dev/null 2>&1
-stet add "$package" acme/wallgrid >/dev/null 2>&1
+. test/support/importer.sh
 
 # Takes the types on cells, edges and corners, and then a value of each.
 expect_released() {

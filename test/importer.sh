@@ -2,14 +2,7 @@
 # Neighbors only agree, and transforms only undo each other, if an edge type keeps EdgeValue's laws.
 # This imports the package as a user would, and checks that their proofs enforce each law,
 # and accept a type that keeps them.
-set -eu
-
-package=$PWD
-app=$(mktemp -d)
-trap 'rm -rf "$app"' EXIT
-cd "$app"
-stet new . tool empty >/dev/null 2>&1
-stet add "$package" acme/wallgrid >/dev/null 2>&1
+. test/support/importer.sh
 
 # Proves a program whose edge type has these bodies for `reversed` and `mirrored`.
 prove() {
@@ -66,7 +59,7 @@ fn main() {
   if plan.edge(Cell(1, 0).edge(:west)) is some(door) { Console.print("{door.at}") }
 }
 STET
-stet build >report 2>&1 || { cat report; exit 1; }
+quietly stet build
 tmp/main >found
 echo 0.09999999999999998 | diff - found
 if stet release >report 2>&1 || ! grep -q 'keeps_laws<Door>' report; then
@@ -116,7 +109,7 @@ fn main() {
   Console.print("{county.region(name => name == "field").size}")
 }
 STET
-stet release >report 2>&1 || { cat report; exit 1; }
+quietly stet release
 out/main >found
 diff - found <<EXPECTED
 3

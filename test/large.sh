@@ -1,14 +1,7 @@
 #!/bin/sh
 # No call may take much more than the time that the README gives it. This makes each kind of call on
 # a million cells, which takes a second or two, and would take many minutes if one were quadratic.
-set -eu
-
-package=$PWD
-app=$(mktemp -d)
-trap 'rm -rf "$app"' EXIT
-cd "$app"
-stet new . tool empty >/dev/null 2>&1
-stet add "$package" acme/wallgrid >/dev/null 2>&1
+. test/support/importer.sh
 
 cat >src/main.stet <<'STET'
 import acme/wallgrid {
@@ -70,7 +63,7 @@ fn corridor() -> Plan {
 }
 STET
 
-stet build >report 2>&1 || { cat report; exit 1; }
+quietly stet build
 timeout 45 tmp/main >found || { echo "it crashed or ran out of time (exit code $?)"; exit 1; }
 
 diff - found <<EXPECTED

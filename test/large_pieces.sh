@@ -1,14 +1,7 @@
 #!/bin/sh
 # Moving a piece of a million cells takes under ten seconds, and so does moving a small one 10,000
 # times in a grid of that size, which would take far longer if any call's time depended on the grid.
-set -eu
-
-package=$PWD
-app=$(mktemp -d)
-trap 'rm -rf "$app"' EXIT
-cd "$app"
-stet new . tool empty >/dev/null 2>&1
-stet add "$package" acme/wallgrid >/dev/null 2>&1
+. test/support/importer.sh
 
 cat >src/main.stet <<'STET'
 import acme/wallgrid { Cell, Grid, Passage, refuse_corner, refuse_edge, use_incoming }
@@ -67,7 +60,7 @@ fn move_dark_squares(edit plan: Plan) {
 }
 STET
 
-stet build >report 2>&1 || { cat report; exit 1; }
+quietly stet build
 for job in corridor closet squares; do
   timeout 10 tmp/main $job >>found || { echo "$job crashed or ran out of time (exit code $?)"; exit 1; }
 done

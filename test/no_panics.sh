@@ -1,13 +1,6 @@
 #!/bin/sh
 # A program that must not panic can be released, and needs to say nothing if its sizes are constants.
-set -eu
-
-package=$PWD
-app=$(mktemp -d)
-trap 'rm -rf "$app"' EXIT
-cd "$app"
-stet new . tool empty >/dev/null 2>&1
-stet add "$package" acme/wallgrid >/dev/null 2>&1
+. test/support/importer.sh
 
 cat >src/main.stet <<'STET'
 import acme/wallgrid { Cell, Grid, Passage, keep_existing, outline }
@@ -26,6 +19,6 @@ fn main() {
 }
 STET
 
-stet release >report 2>&1 || { cat report; exit 1; }
+quietly stet release
 out/main >found
 echo 6 | diff - found

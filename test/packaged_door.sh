@@ -1,17 +1,8 @@
 #!/bin/sh
 # A program's release enforces EdgeValue's laws even if its edge type comes from another package,
 # whose own proofs nobody has run.
-set -eu
-
-package=$PWD
-work=$(mktemp -d)
-trap 'rm -rf "$work"' EXIT
-cd "$work"
-stet new doors package empty >/dev/null 2>&1
-stet new app tool empty >/dev/null 2>&1
-(cd doors && stet add "$package" acme/wallgrid >/dev/null 2>&1)
-cd app
-stet add "$package" acme/wallgrid >/dev/null 2>&1
+. test/support/importer.sh
+(new_importer doors package)
 
 # Installs a package whose door has these fields, and these bodies for `reversed` and `mirrored`.
 add_doors() {
@@ -31,7 +22,7 @@ pub fn ready_made() -> Grid<Int, Door, Bool> { grid_of(Door {}) }
 
 pub fn grid_of<E: EdgeValue>(edge: E) -> Grid<Int, E, Bool> { Grid.filled(2, 1, 0, edge, false) }
 STET
-  stet add ../doors acme/doors >report 2>&1 || { cat report; exit 1; }
+  quietly stet add ../doors acme/doors
 }
 
 # Releases a program that mirrors this grid twice.

@@ -1,14 +1,7 @@
 #!/bin/sh
 # Each program in the README is released as an importer's would be, and prints what the comments on
 # its Console.print lines say. A comment's text after a colon is only a remark.
-set -eu
-
-package=$PWD
-app=$(mktemp -d)
-trap 'rm -rf "$app"' EXIT
-cd "$app"
-stet new . tool empty >/dev/null 2>&1
-stet add "$package" acme/wallgrid >/dev/null 2>&1
+. test/support/importer.sh
 
 awk '/^```stet/ { file = "example" NR; next } /^```/ { file = "" } file { print >file }' "$package/README.md"
 for example in example*; do
