@@ -283,7 +283,7 @@ Two pairs of calls are accepted in the same cases, and give the same grid:
 - That `==` finds pieces with the same shape and values equal, wherever they came from.
 - Rules that have effects, and the order in which `filled_by` asks for values and `edges` lists them.
 - That each `Passage` lets people through as its name says, that a `Bool` or an `Undirected` is the same from both sides, and that an optional is reversed and mirrored as its value is.
-- That the laws of an edge type are enforced in a program that imports this one, and that a program whose type keeps them can be released (test/importer.sh), even if the type comes from a third package (test/packaged_door.sh).
+- That the laws of an edge type are enforced in a program that imports this one (test/edge_laws.sh, test/rounding_door.sh), and that a program whose type keeps them can be released (test/lawful_release.sh), even if the type comes from a third package (test/packaged_door.sh).
 - That a program that must not panic can be released (test/no_panics.sh). Every kind of call is tried for four sets of types, including floats, optionals and sets (slow/no_panics_in_any_call.sh, which is run by hand).
 - That the programs on this page are released, and print what their comments say (test/readme.sh).
 - The running times given above, and only loosely: each kind of call is made on a million cells, within a limit that a quadratic one would miss (test/large.sh). A piece of a million cells is picked out and moved in under ten seconds, and so is a small one, 10,000 times, in a grid of that size (test/large_pieces.sh).
