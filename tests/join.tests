@@ -1,8 +1,9 @@
 import wallgrid {
-  Cell, Conflict, Corner, Edge, Flow, Grid, LengthMismatch, Side, Transform, keep_existing,
-  refuse_corner, refuse_edge, use_incoming,
+  Cell, Conflict, Corner, Flow, Grid, LengthMismatch, Side, Transform, keep_existing, refuse_corner,
+  refuse_edge, use_incoming,
 }
 import ./drawing { Drawing, draw, slide }
+import ./meeting { listen }
 import ./samples { Arrow, Sample, numbered }
 
 fn overlaid(below: Drawing, above: Drawing) -> Drawing {
@@ -34,24 +35,14 @@ test "every join of small grids matches putting their drawings side by side" {
 test "a rule is asked once about each place on the seam, from the existing grid" {
   grid = numbered(3, 2)
   other = numbered(each(0, 4), 2, series: 2)
-  var edges = List<Edge>(), corners = List<Corner>()
-  _ = grid.joined(
-    other,
-    :west,
-    seam => {
-      expect grid.edge(seam.at) == seam.existing
-      expect other.edge(Cell(other.width, seam.at.cell.y).edge(:west)) == seam.incoming
-      edges.push(seam.at)
-      seam.existing
-    },
-    seam => {
-      corners.push(seam.at)
-      seam.existing
-    },
-  )
+  joined = listen(grid, :join(other, :west), keep_existing, keep_existing)
+  for seam in joined.edge_questions {
+    expect grid.edge(seam.at) == seam.existing
+    expect other.edge(Cell(other.width, seam.at.cell.y).edge(:west)) == seam.incoming
+  }
 
-  expect edges == [Cell(0, 0).edge(:west), Cell(0, 1).edge(:west)]
-  expect corners == [Corner(0, 0), Corner(0, 1), Corner(0, 2)]
+  expect joined.asked_edges() == [Cell(0, 0).edge(:west), Cell(0, 1).edge(:west)]
+  expect joined.asked_corners() == [Corner(0, 0), Corner(0, 1), Corner(0, 2)]
 }
 
 // Its rules treat the two grids and the two directions differently, so a mix-up would show.

@@ -2,6 +2,7 @@ import wallgrid {
   Cell, Conflict, Corner, Disagreement, Edge, Filler, Flow, Grid, LengthMismatch, OutOfBounds,
   Passage, Side, keep_existing, refuse_corner, refuse_edge, use_incoming,
 }
+import ./meeting { listen }
 import ./samples { Plan }
 
 fn house() -> Plan {
@@ -22,29 +23,15 @@ const blank = Filler { cell: -1, edge: Passage.wall, corner: false }
 fn spare_cells(plan: Plan) -> Set<Cell> { plan.region(number => number == -1) }
 
 test "a wing joins part of a wall, and the rules are asked where that part differs" {
-  var edges = List<Edge>(), corners = List<Corner>()
-  plan = house().joined_at(
-    wing(),
-    :east,
-    1,
-    blank,
-    seam => {
-      edges.push(seam.at)
-      seam.existing
-    },
-    seam => {
-      corners.push(seam.at)
-      seam.existing
-    },
-  )
-
+  joined = listen(house(), :join_at(wing(), :east, 1, blank), keep_existing, keep_existing)
+  plan = joined.grid
   expect (plan.width, plan.height) == (5, 4)
   expect plan.cell(Cell(2, 1)) == 12
   expect plan.cell(Cell(3, 1)) == 100
   expect plan.cell(Cell(4, 2)) == 111
   expect spare_cells(plan) == Set.of([Cell(3, 0), Cell(4, 0), Cell(3, 3), Cell(4, 3)])
-  expect edges == [Cell(2, 1).edge(:east)]
-  expect corners == [Corner(3, 2)]
+  expect joined.asked_edges() == [Cell(2, 1).edge(:east)]
+  expect joined.asked_corners() == [Corner(3, 2)]
   expect plan.edge(Cell(3, 1).edge(:west)) == :entry_only
   expect plan.edge(Cell(3, 1).edge(:east)) == :open
   expect plan.edges().count(edge => plan.edge(edge) != :wall) == 2
@@ -72,31 +59,16 @@ test "the wing's values can be taken, or refused" {
 }
 
 test "the house can be joined to the wing instead, and the rules then look from the wing" {
-  var edges = List<Disagreement<Edge, Passage>>(), corners = List<Corner>()
-  plan = wing().joined_at(
-    house(),
-    :west,
-    -1,
-    blank,
-    seam => {
-      edges.push(seam)
-      seam.incoming
-    },
-    seam => {
-      corners.push(seam.at)
-      seam.incoming
-    },
-  )
-
-  expect plan == house().joined_at(wing(), :east, 1, blank, keep_existing, keep_existing)
-  expect edges == [
+  joined = listen(wing(), :join_at(house(), :west, -1, blank), use_incoming, use_incoming)
+  expect joined.grid == house().joined_at(wing(), :east, 1, blank, keep_existing, keep_existing)
+  expect joined.edge_questions == [
     Disagreement {
       at: Cell(0, 0).edge(:west),
       existing: Passage.wall,
       incoming: Passage.entry_only,
     },
   ]
-  expect corners == [Corner(0, 1)]
+  expect joined.asked_corners() == [Corner(0, 1)]
 }
 
 test "a wing that sticks out to the north-west moves the house" {
@@ -136,14 +108,9 @@ test "the filler's edge is seen looking east or south" {
 
 test "a mirror image at offset 0 is a plain join" {
   mirrored = house().transformed(:mirror_left_right)
-  var edges = List<Edge>()
-  plan = house().joined_at(mirrored, :east, 0, blank, seam => {
-    edges.push(seam.at)
-    seam.existing
-  }, refuse_corner)
-
-  expect plan == house().joined(mirrored, :east, keep_existing, keep_existing)
-  expect edges == [Cell(2, 1).edge(:east)]
+  joined = listen(house(), :join_at(mirrored, :east, 0, blank), keep_existing, refuse_corner)
+  expect joined.grid == house().joined(mirrored, :east, keep_existing, keep_existing)
+  expect joined.asked_edges() == [Cell(2, 1).edge(:east)]
 }
 
 test "the plain join still refuses the wing" {

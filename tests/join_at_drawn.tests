@@ -1,7 +1,8 @@
 // Compares a join at an offset with laying two drawings on a sheet, and with the plain join.
-import wallgrid { Corner, Disagreement, Edge, Filler, Grid, OutOfBounds, Side }
+import wallgrid { Filler, Grid, OutOfBounds, Side }
 import ./drawing { Drawing, Mark, draw, slide }
-import ./samples { Arrow, Sample, numbered, speckled }
+import ./meeting { listen }
+import ./samples { Arrow, Sample, mark_corner, mark_edge, numbered, speckled }
 
 // No sample has any of these values.
 fn spare() -> Filler<Int, Arrow, Text> {
@@ -10,54 +11,6 @@ fn spare() -> Filler<Int, Arrow, Text> {
     edge: Arrow { id: -1, points_out: true, points_right: false },
     corner: "spare",
   }
-}
-
-// The joined grid, and what each rule was asked, in order.
-type Outcome {
-  grid: Sample,
-  edges: List<Disagreement<Edge, Arrow>>,
-  corners: List<Disagreement<Corner, Text>>,
-}
-
-// With no offset, it's the plain join. The rules leave a mark wherever they're asked, and treat the
-// two grids differently.
-fn join(grid: Sample, other: Sample, side: Side, offset: Int?) -> Outcome {
-  var edges = List<Disagreement<Edge, Arrow>>(), corners = List<Disagreement<Corner, Text>>()
-  both = if offset is some(cells) {
-    grid.joined_at(
-      other,
-      side,
-      cells,
-      spare(),
-      seam => mark_edge(edit edges, seam),
-      seam => mark_corner(edit corners, seam),
-    )
-  } else {
-    grid.joined(
-      other,
-      side,
-      seam => mark_edge(edit edges, seam),
-      seam => mark_corner(edit corners, seam),
-    )
-  }
-
-  Outcome { grid: both, edges, corners }
-}
-
-fn mark_edge(
-  edit asked: List<Disagreement<Edge, Arrow>>,
-  seam: Disagreement<Edge, Arrow>,
-) -> Arrow {
-  asked.push(seam)
-  Arrow { ..seam.incoming, id: 2 }
-}
-
-fn mark_corner(
-  edit asked: List<Disagreement<Corner, Text>>,
-  seam: Disagreement<Corner, Text>,
-) -> Text {
-  asked.push(seam)
-  seam.existing + seam.incoming
 }
 
 fn marked(ours: Mark, theirs: Mark) -> Mark {
@@ -89,7 +42,10 @@ fn expect_as_drawn(grid: Sample, other: Sample, side: Side, offset: Int) {
   }
 
   if not theirs.any((point, _) => ours.has(point)) {
-    expect join(grid, other, side, offset) fails OutOfBounds { .. }
+    expect grid.joined_at(other, side, offset, spare(), mark_edge, mark_corner) fails OutOfBounds {
+      ..,
+    }
+
     return
   }
 
@@ -102,13 +58,15 @@ fn expect_as_drawn(grid: Sample, other: Sample, side: Side, offset: Int) {
     }
   }
 
-  outcome = join(grid, other, side, offset)
-  asked = outcome.edges.map(
-    seam => (2 * seam.at.cell.x + 1 + side.dx, 2 * seam.at.cell.y + 1 + side.dy)
-  ) + outcome.corners.map(seam => (2 * seam.at.x, 2 * seam.at.y))
+  outcome = listen(grid, :join_at(other, side, offset, spare()), mark_edge, mark_corner)
+  asked = outcome.asked_edges()
+      .map(edge => (2 * edge.cell.x + 1 + side.dx, 2 * edge.cell.y + 1 + side.dy))
+    + outcome.asked_corners().map(corner => (2 * corner.x, 2 * corner.y))
   expect draw(outcome.grid) == framed(both)
   expect asked.sorted() == differences.sorted()
-  expect outcome.edges.all(seam => seam.at.side == side and grid.edge(seam.at) == seam.existing)
+  expect outcome.edge_questions.all(
+    seam => seam.at.side == side and grid.edge(seam.at) == seam.existing
+  )
 }
 
 test "every join of small grids, at every offset, matches their drawings" {
@@ -149,5 +107,6 @@ test "equally long sides at offset 0 give the plain join, and the same questions
     (speckled(length, depths.0, seed), speckled(length, depths.1, seed +% 3))
   }
 
-  expect join(grid, other, side, 0) == join(grid, other, side, none)
+  expect listen(grid, :join_at(other, side, 0, spare()), mark_edge, mark_corner)
+    == listen(grid, :join(other, side), mark_edge, mark_corner)
 }

@@ -1,14 +1,9 @@
 // Grids far larger than the other tests draw, with seams that only partly agree.
 import random
-import wallgrid { Cell, Corner, Disagreement, Edge, Side, Transform }
+import wallgrid { Cell, Side, Transform }
 import ./drawing { Drawing, Mark, cut_out, draw, slide }
-import ./samples { Arrow, cells_by_bits, speckled }
-
-// These two rules leave a mark wherever they're asked, and treat the two grids differently.
-
-fn mark_edge(seam: Disagreement<Edge, Arrow>) -> Arrow { Arrow { ..seam.incoming, id: 2 } }
-
-fn mark_corner(seam: Disagreement<Corner, Text>) -> Text { seam.existing + seam.incoming }
+import ./meeting { listen }
+import ./samples { cells_by_bits, mark_corner, mark_edge, speckled }
 
 // Lays one drawing on another, and settles the incoming one's rim as those rules would.
 fn settled(existing: Drawing, incoming: Drawing) -> Drawing {
@@ -63,7 +58,7 @@ fn joins_as_drawn(length: Size, depth: Size, side: Side, seed: u64) -> Bool {
 // The cells have to be in a square of this length. A mark is on the seam unless the piece has all
 // eight points around it.
 fn puts_down_as_drawn(cells: Set<Cell>, length: Size, seed: u64) -> Bool {
-  var grid = speckled(length + 2, length + 1, seed)
+  grid = speckled(length + 2, length + 1, seed)
   source = speckled(length, length, seed +% 3)
   laid = slide(cut_out(draw(source), cells), 2, 1)
   var expected = draw(grid), differences = 0
@@ -78,21 +73,8 @@ fn puts_down_as_drawn(cells: Set<Cell>, length: Size, seed: u64) -> Bool {
   }
 
   (piece, at) = source.lifted(cells)
-  var edges = 0, corners = 0
-  grid.put_down(
-    piece,
-    Cell(at.x + 2, at.y + 1),
-    seam => {
-      edges += 1
-      mark_edge(seam)
-    },
-    seam => {
-      corners += 1
-      mark_corner(seam)
-    },
-  )
-
-  draw(grid) == expected and edges + corners == differences
+  put = listen(grid, :put_down(piece, Cell(at.x + 2, at.y + 1)), mark_edge, mark_corner)
+  draw(put.grid) == expected and put.edge_questions.size + put.corner_questions.size == differences
 }
 
 type Length = Int where 0 <= it <= 24

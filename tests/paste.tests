@@ -3,6 +3,7 @@ import wallgrid {
   refuse_corner, refuse_edge, use_incoming,
 }
 import ./drawing { draw, slide }
+import ./meeting { listen }
 import ./samples { numbered }
 
 test "every paste into a small grid matches laying one drawing on another" {
@@ -36,23 +37,19 @@ test "every paste into a small grid matches laying one drawing on another" {
 test "a rule is asked once about each place on the rim, looking into the patch" {
   before = numbered(4, 3)
   patch = numbered(2, 2, series: 2)
-  var grid = copy before, edges = List<Edge>(), corners = List<Corner>()
-  grid.paste(
-    patch,
-    Cell(1, 1),
-    seam => {
-      expect before.edge(seam.at) == seam.existing
-      expect patch.edge(Cell(seam.at.cell.x - 1, seam.at.cell.y - 1).edge(seam.at.side))
-        == seam.incoming
-      edges.push(seam.at)
-      seam.incoming
-    },
-    seam => {
-      corners.push(seam.at)
-      "{seam.existing} / {seam.incoming}"
-    },
+  pasted = listen(
+    before,
+    :paste(patch, Cell(1, 1)),
+    use_incoming,
+    seam => "{seam.existing} / {seam.incoming}",
   )
+  for seam in pasted.edge_questions {
+    expect before.edge(seam.at) == seam.existing
+    expect patch.edge(Cell(seam.at.cell.x - 1, seam.at.cell.y - 1).edge(seam.at.side))
+      == seam.incoming
+  }
 
+  (edges, corners) = (pasted.asked_edges(), pasted.asked_corners())
   expect edges.size == 8
     and Set.of(edges) == Set.of([
       Cell(1, 0).edge(:south),
@@ -65,7 +62,7 @@ test "a rule is asked once about each place on the rim, looking into the patch" 
       Cell(0, 2).edge(:east),
     ])
   expect corners.size == 8 and Set.of(corners).size == 8 and not corners.has(Corner(2, 2))
-  expect grid.corner(Corner(3, 1)) == "1: 3, 1 / 2: 2, 0"
+  expect pasted.grid.corner(Corner(3, 1)) == "1: 3, 1 / 2: 2, 0"
 }
 
 test "a rule's answer has the same meaning on every side of the patch" {
@@ -104,19 +101,9 @@ expect "{Conflict.edge(Cell(2, 0).edge(:west))}"
 
 test "a patch with no width or no height still has each place settled only once" {
   (width, height) = (each(0..3), each(0..3))
-  var grid = numbered(3, 3), edges = 0, corners = 0
-  grid.paste(
-    numbered(width, height, series: 2),
-    Cell(1, 1),
-    seam => {
-      edges += 1
-      seam.incoming
-    },
-    seam => {
-      corners += 1
-      seam.incoming
-    },
-  )
+  patch = numbered(width, height, series: 2)
+  pasted = listen(numbered(3, 3), :paste(patch, Cell(1, 1)), use_incoming, use_incoming)
+  (edges, corners) = (pasted.edge_questions.size, pasted.corner_questions.size)
 
   is_flat = width == 0 or height == 0
   expect edges == if is_flat { width + height } else { 2 * (width + height) }
@@ -128,13 +115,8 @@ test "a rule looks east across a patch with no width, and south across one with 
     (numbered(0, 2, series: 2), Cell(each(0..=3), 1), Side.east),
     (numbered(2, 0, series: 2), Cell(1, each(0..=3)), Side.south),
   )
-  var grid = numbered(3, 3), sides = List<Side>()
-  grid.paste(line, at, seam => {
-    sides.push(seam.at.side)
-    seam.incoming
-  }, use_incoming)
-
-  expect sides == [side, side]
+  pasted = listen(numbered(3, 3), :paste(line, at), use_incoming, use_incoming)
+  expect pasted.asked_edges().map(edge => edge.side) == [side, side]
 }
 
 test "a one-way door that a rule puts on a line leads east or south" {

@@ -1,6 +1,6 @@
 // Grids in which every value is different, so that one in the wrong place is always noticed.
 import random
-import wallgrid { Cell, EdgeValue, Grid, Passage, Piece }
+import wallgrid { Cell, Corner, Disagreement, Edge, EdgeValue, Grid, Passage, Piece }
 
 // It points both across its edge and along it, so each way of turning it looks different.
 pub data Arrow { id: Int, points_out: Bool, points_right: Bool }
@@ -48,6 +48,12 @@ pub fn speckled(width: Size, height: Size, seed: u64) -> Sample {
     _ => if corners.below(2) == 0 { "a" } else { "b" },
   )
 }
+
+// These two rules leave a mark wherever they're asked, and treat the two grids differently.
+
+pub fn mark_edge(seam: Disagreement<Edge, Arrow>) -> Arrow { Arrow { ..seam.incoming, id: 2 } }
+
+pub fn mark_corner(seam: Disagreement<Corner, Text>) -> Text { seam.existing + seam.incoming }
 
 // The cells of a rectangle whose bits are set, counting row by row.
 pub fn cells_by_bits(bits: Int, at: Cell, width: Size, height: Size) -> Set<Cell> {

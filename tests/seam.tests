@@ -1,37 +1,30 @@
 // The rules of a seam that `paste`, `joined`, `joined_at` and `put_down` have in common.
 import wallgrid {
-  Cell, Conflict, Corner, Disagreement, Edge, EdgeValue, Filler, Flow, Grid, Side, refuse_corner,
-  refuse_edge,
+  Cell, Conflict, Corner, EdgeValue, Filler, Flow, Grid, Side, refuse_corner, refuse_edge,
 }
+import ./meeting { Call, meet }
 import ./samples { Sample, numbered }
 
-type Call = paste | put_down | join(Side) | join_at(Side)
+type Way = paste | put_down | join(Side) | join_at(Side)
 
-fn each_call() -> Call {
+fn each_way() -> Way {
   each(:paste, :put_down, :join(each(Side.all)), :join_at(each(Side.all)))
 }
 
-// Makes two grids of the same size meet, along one side or around the whole rim.
-fn meet<C: Owned + Copy, E: EdgeValue + Equal, K: Owned + Copy + Equal, F>(
-  call: Call,
-  take existing: Grid<C, E, K>,
+// The call that brings `incoming` to a grid of its own size, along one side or around the whole
+// rim.
+fn Way.call<C: Owned + Copy, E: EdgeValue, K: Owned + Copy>(
+  self,
   incoming: Grid<C, E, K>,
-  edge_rule: fn(Disagreement<Edge, E>) -> E fails F,
-  corner_rule: fn(Disagreement<Corner, K>) -> K fails F,
-) -> Grid<C, E, K> {
-  match call {
-    :paste => {
-      existing.paste(incoming, Cell(0, 0), edge_rule, corner_rule)
-      existing
-    }
+) -> Call<C, E, K> {
+  match self {
+    :paste => :paste(incoming, Cell(0, 0))
     :put_down => {
       (piece, at) = incoming.lifted(Set.of(incoming.cells()))
-      existing.put_down(piece, at, edge_rule, corner_rule)
-      existing
+      :put_down(piece, at)
     }
-    :join(side) => existing.joined(incoming, side, edge_rule, corner_rule)
-    :join_at(side) =>
-      existing.joined_at(incoming, side, 0, first_values(incoming), edge_rule, corner_rule)
+    :join(side) => :join(incoming, side)
+    :join_at(side) => :join_at(incoming, side, 0, first_values(incoming))
   }
 }
 
@@ -48,7 +41,8 @@ fn first_values<C: Owned + Copy, E: EdgeValue, K: Owned + Copy>(
 type Question = edge | corner
 type Refused {}
 
-// Two closures can't edit one list, so the rules go through a port, which records their calls.
+// `listen` keeps each rule's questions apart, since two closures can't edit one list. To see the
+// order between them, the rules go through a port, which records their calls.
 port Referee {
   allows(question: Question) -> Bool
 }
@@ -63,26 +57,25 @@ Impatient is Referee {
   }
 }
 
-fn meet_with_referee(call: Call) -> Sample {
+fn meet_with_referee(way: Way) -> Sample {
   meet(
-    call,
     numbered(3, 3),
-    numbered(3, 3, series: 2),
+    way.call(numbered(3, 3, series: 2)),
     seam => if Referee.allows(:edge) { seam.incoming } else { fail Refused {} },
     seam => if Referee.allows(:corner) { seam.incoming } else { fail Refused {} },
   )
 }
 
 test "rules are asked about all the edges before any corner, until one of them fails" {
-  call = each_call()
-  (edges, corners) = if call is :join(_) | :join_at(_) { (3, 4) } else { (12, 12) }
+  way = each_way()
+  (edges, corners) = if way is :join(_) | :join_at(_) { (3, 4) } else { (12, 12) }
   all = List.filled(edges, Question.edge) + List.filled(corners, Question.corner)
   patience = each(0..=all.size)
   with Referee = Impatient { patience } {
     if patience < all.size {
-      expect meet_with_referee(call) fails Refused {}
+      expect meet_with_referee(way) fails Refused {}
     } else {
-      expect meet_with_referee(call) succeeds
+      expect meet_with_referee(way) succeeds
     }
 
     expect Referee.allows.calls.map(each => each.args.question) == all.first_items(patience + 1)
@@ -91,9 +84,8 @@ test "rules are asked about all the edges before any corner, until one of them f
 
 test "where both an edge and a corner are refused, the conflict is the edge's" {
   expect meet(
-    each_call(),
     numbered(2, 2),
-    numbered(2, 2, series: 2),
+    each_way().call(numbered(2, 2, series: 2)),
     refuse_edge,
     refuse_corner,
   ) fails Conflict.edge(_)
@@ -114,19 +106,19 @@ fn count_bits(grid: Field, value: F64) -> (Int, Int) {
 
 test "0.0 agrees with -0.0, and the existing one stays" {
   zero = each(0.0, -0.0)
-  met = meet(each_call(), field(zero), field(-zero), refuse_edge, refuse_corner)
+  met = meet(field(zero), each_way().call(field(-zero)), refuse_edge, refuse_corner)
   expect count_bits(met, zero) == (4, 4)
 }
 
 test "a NaN disagrees even with itself" {
-  call = each_call()
-  met = meet(call, field(0.0 / 0.0), field(0.0 / 0.0), _ => Flow { outward: 1.0 }, _ => 1.0)
-  (edges, corners) = if call is :join(_) | :join_at(_) { (1, 2) } else { (4, 4) }
+  way = each_way()
+  met = meet(field(0.0 / 0.0), way.call(field(0.0 / 0.0)), _ => Flow { outward: 1.0 }, _ => 1.0)
+  (edges, corners) = if way is :join(_) | :join_at(_) { (1, 2) } else { (4, 4) }
   expect met.edges().count(edge => met.edge(edge)?.outward.abs() == 1.0) == edges
   expect met.corners().count(corner => met.corner(corner) == 1.0) == corners
 }
 
 test "two optionals that both say \"no data\" agree" {
   blank = Grid<Int, Flow?, F64?>.filled(1, 1, 0, none, none)
-  expect meet(each_call(), blank, blank, refuse_edge, refuse_corner) succeeds
+  expect meet(blank, each_way().call(blank), refuse_edge, refuse_corner) succeeds
 }
