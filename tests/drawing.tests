@@ -73,6 +73,47 @@ pub fn cut_out(drawing: Drawing, cells: Set<Cell>) -> Drawing {
   kept
 }
 
+// Keeps the marks that have others on all eight points around them. The rest are the drawing's rim.
+pub fn inside(drawing: Drawing) -> Drawing {
+  var kept = copy drawing
+  kept.retain((point, _) => is_inside(drawing, point))
+  kept
+}
+
+fn is_inside(drawing: Drawing, point: (Int, Int)) -> Bool {
+  every dx in -1..=1, dy in -1..=1 { drawing.has((point.0 + dx, point.1 + dy)) }
+}
+
+// Lays one drawing on another.
+pub fn overlaid(below: Drawing, above: Drawing) -> Drawing {
+  var both = copy below
+  for point, mark in above { both[point] = mark }
+  both
+}
+
+// The points on the rim of `incoming` where `existing` has a different mark.
+pub fn disputed(existing: Drawing, incoming: Drawing) -> List<(Int, Int)> {
+  incoming.keys().filter(
+    point => existing.has(point)
+      and existing[point] != incoming[point]
+      and not is_inside(incoming, point)
+  )
+}
+
+// Lays `incoming` on `existing`, and settles those points as `mark_edge` and `mark_corner` would.
+pub fn settled(existing: Drawing, incoming: Drawing) -> Drawing {
+  var both = overlaid(existing, incoming)
+  for point in disputed(existing, incoming) {
+    both[point] = match (existing[point], incoming[point]) {
+      (:arrow(_, _), :arrow(_, way)) => :arrow(2, way)
+      (:corner(ours), :corner(theirs)) => :corner(ours + theirs)
+      else => panic("a rim has only edges and corners")
+    }
+  }
+
+  both
+}
+
 // Moves the marks by whole cells.
 pub fn slide(drawing: Drawing, dx: Int, dy: Int) -> Drawing {
   Map.of_pairs(drawing.map((point, mark) => ((point.0 + 2 * dx, point.1 + 2 * dy), mark)))

@@ -2,15 +2,9 @@ import wallgrid {
   Cell, Conflict, Corner, Flow, Grid, LengthMismatch, Side, Transform, keep_existing, refuse_corner,
   refuse_edge, use_incoming,
 }
-import ./drawing { Drawing, draw, slide }
+import ./drawing { draw, overlaid, slide }
 import ./meeting { listen }
 import ./samples { Arrow, Sample, numbered }
-
-fn overlaid(below: Drawing, above: Drawing) -> Drawing {
-  var both = copy below
-  for point, mark in above { both[point] = mark }
-  both
-}
 
 test "every join of small grids matches putting their drawings side by side" {
   grid = numbered(each(0..3), each(0..3))

@@ -1,6 +1,6 @@
 // Compares a join at an offset with laying two drawings on a sheet, and with the plain join.
 import wallgrid { Filler, Grid, OutOfBounds, Side }
-import ./drawing { Drawing, Mark, draw, slide }
+import ./drawing { Drawing, disputed, draw, overlaid, settled, slide }
 import ./meeting { listen }
 import ./samples { Arrow, Sample, mark_corner, mark_edge, numbered, speckled }
 
@@ -13,22 +13,13 @@ fn spare() -> Filler<Int, Arrow, Text> {
   }
 }
 
-fn marked(ours: Mark, theirs: Mark) -> Mark {
-  match (ours, theirs) {
-    (:arrow(_, _), :arrow(_, way)) => :arrow(2, way)
-    (:corner(existing), :corner(incoming)) => :corner(existing + incoming)
-    else => panic("a seam has only edges and corners")
-  }
-}
-
 // Moves the marks to the sheet's origin, and fills the gaps in the smallest rectangle around them.
 fn framed(drawing: Drawing) -> Drawing {
   (xs, ys) =
     (drawing.map((point, _) => point.0).sorted(), drawing.map((point, _) => point.1).sorted())
   (width, height) = ((xs[xs.size - 1] - xs[0]) / 2, (ys[ys.size - 1] - ys[0]) / 2)
-  var sheet = draw(Grid.filled(width, height, spare().cell, spare().edge, spare().corner))
-  for point, mark in slide(drawing, -xs[0] / 2, -ys[0] / 2) { sheet[point] = mark }
-  sheet
+  sheet = draw(Grid.filled(width, height, spare().cell, spare().edge, spare().corner))
+  overlaid(sheet, slide(drawing, -xs[0] / 2, -ys[0] / 2))
 }
 
 // The grids touch wherever both drawings have a mark, and that's the seam.
@@ -49,21 +40,12 @@ fn expect_as_drawn(grid: Sample, other: Sample, side: Side, offset: Int) {
     return
   }
 
-  var both = copy ours, differences = List<(Int, Int)>()
-  for point, mark in theirs {
-    both[point] = mark
-    if ours.get(point) is some(under) and under != mark {
-      both[point] = marked(under, mark)
-      differences.push(point)
-    }
-  }
-
   outcome = listen(grid, :join_at(other, side, offset, spare()), mark_edge, mark_corner)
   asked = outcome.asked_edges()
       .map(edge => (2 * edge.cell.x + 1 + side.dx, 2 * edge.cell.y + 1 + side.dy))
     + outcome.asked_corners().map(corner => (2 * corner.x, 2 * corner.y))
-  expect draw(outcome.grid) == framed(both)
-  expect asked.sorted() == differences.sorted()
+  expect draw(outcome.grid) == framed(settled(ours, theirs))
+  expect asked.sorted() == disputed(ours, theirs).sorted()
   expect outcome.edge_questions.all(
     seam => seam.at.side == side and grid.edge(seam.at) == seam.existing
   )

@@ -1,34 +1,9 @@
 // Grids far larger than the other tests draw, with seams that only partly agree.
 import random
 import wallgrid { Cell, Side, Transform }
-import ./drawing { Drawing, Mark, cut_out, draw, slide }
+import ./drawing { cut_out, disputed, draw, settled, slide }
 import ./meeting { listen }
 import ./samples { cells_by_bits, mark_corner, mark_edge, speckled }
-
-// Lays one drawing on another, and settles the incoming one's rim as those rules would.
-fn settled(existing: Drawing, incoming: Drawing) -> Drawing {
-  points = incoming.keys()
-  first = points.min() else panic("every grid has a corner")
-  last = points.max() else panic("every grid has a corner")
-  var both = copy existing
-  for (x, y), mark in incoming {
-    both[(x, y)] = mark
-    is_on_rim = x == first.0 or x == last.0 or y == first.1 or y == last.1
-    if is_on_rim and existing.get((x, y)) is some(under) and under != mark {
-      both[(x, y)] = marked(under, mark)
-    }
-  }
-
-  both
-}
-
-fn marked(under: Mark, mark: Mark) -> Mark {
-  match (under, mark) {
-    (:arrow(_, _), :arrow(_, way)) => :arrow(2, way)
-    (:corner(ours), :corner(theirs)) => :corner(ours + theirs)
-    else => panic("a rim has only edges and corners")
-  }
-}
 
 fn pastes_as_drawn(width: Size, height: Size, seed: u64) -> Bool {
   var grid = speckled(width + 3, height + 2, seed)
@@ -55,26 +30,15 @@ fn joins_as_drawn(length: Size, depth: Size, side: Side, seed: u64) -> Bool {
   draw(grid.joined(other, side, mark_edge, mark_corner)) == expected
 }
 
-// The cells have to be in a square of this length. A mark is on the seam unless the piece has all
-// eight points around it.
+// The cells have to be in a square of this length.
 fn puts_down_as_drawn(cells: Set<Cell>, length: Size, seed: u64) -> Bool {
   grid = speckled(length + 2, length + 1, seed)
   source = speckled(length, length, seed +% 3)
   laid = slide(cut_out(draw(source), cells), 2, 1)
-  var expected = draw(grid), differences = 0
-  for (x, y), mark in laid {
-    is_inside = every dx in -1..=1, dy in -1..=1 { laid.has((x + dx, y + dy)) }
-    if not is_inside and expected[(x, y)] != mark {
-      expected[(x, y)] = marked(expected[(x, y)], mark)
-      differences += 1
-    } else {
-      expected[(x, y)] = mark
-    }
-  }
-
   (piece, at) = source.lifted(cells)
   put = listen(grid, :put_down(piece, Cell(at.x + 2, at.y + 1)), mark_edge, mark_corner)
-  draw(put.grid) == expected and put.edge_questions.size + put.corner_questions.size == differences
+  questions = put.edge_questions.size + put.corner_questions.size
+  draw(put.grid) == settled(draw(grid), laid) and questions == disputed(draw(grid), laid).size
 }
 
 type Length = Int where 0 <= it <= 24

@@ -2,7 +2,7 @@ import wallgrid {
   Cell, Conflict, Corner, Edge, Flow, Grid, OutOfBounds, Passage, Side, keep_existing,
   refuse_corner, refuse_edge, use_incoming,
 }
-import ./drawing { draw, slide }
+import ./drawing { draw, inside, overlaid, slide }
 import ./meeting { listen }
 import ./samples { numbered }
 
@@ -10,9 +10,9 @@ test "every paste into a small grid matches laying one drawing on another" {
   (x, y, width, height) = (each(-1..4), each(-1..4), each(0..4), each(0..3))
   var grid = numbered(3, 3)
   patch = numbered(width, height, series: 2)
-  var expected = draw(grid)
+  before = draw(grid)
   laid = slide(draw(patch), x, y)
-  if not laid.all((point, _) => expected.has(point)) {
+  if not laid.all((point, _) => before.has(point)) {
     expect grid.paste(patch, Cell(x, y), keep_existing, use_incoming) fails OutOfBounds { .. }
     expect grid == numbered(3, 3)
     return
@@ -22,16 +22,8 @@ test "every paste into a small grid matches laying one drawing on another" {
   overwritten.paste(patch, Cell(x, y), use_incoming, use_incoming)
   grid.paste(patch, Cell(x, y), keep_existing, keep_existing)
 
-  for point, mark in laid {
-    if 2 * x < point.0 < 2 * (x + width) and 2 * y < point.1 < 2 * (y + height) {
-      expected[point] = mark
-    }
-  }
-
-  expect draw(grid) == expected
-
-  for point, mark in laid { expected[point] = mark }
-  expect draw(overwritten) == expected
+  expect draw(grid) == overlaid(before, inside(laid))
+  expect draw(overwritten) == overlaid(before, laid)
 }
 
 test "a rule is asked once about each place on the rim, looking into the patch" {
