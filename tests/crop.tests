@@ -1,6 +1,6 @@
 import wallgrid { Cell, Grid, OutOfBounds, Passage }
 import ./drawing { draw, slide }
-import ./samples { Plan, numbered }
+import ./samples { numbered, numbered_plan }
 
 test "a crop keeps the walls on its rim" {
   var plan = Grid.filled(3, 3, "floor", Passage.open, 0)
@@ -27,23 +27,22 @@ test "a crop that's far away or huge is refused" {
   expect numbered(3, 2).cropped(Cell(0, 0), 1 << 56, 1 << 56) fails OutOfBounds { .. }
 }
 
-fn five_by_five() -> Plan {
-  Grid.filled_by(5, 5, cell => 10 * cell.y + cell.x, _ => Passage.wall, _ => false)
-}
-
 test "a selection that's dragged backward is out of bounds" {
   (width, height) = each((-2, -2), (-1, 2), (2, -1), (-1, 0))
-  expect five_by_five().cropped(Cell(3, 3), width, height) fails OutOfBounds { width: 5, height: 5 }
+  expect numbered_plan(5, 5).cropped(Cell(3, 3), width, height) fails OutOfBounds {
+    width: 5,
+    height: 5,
+  }
 }
 
 test "a width at either end of Int's range is out of bounds" {
   (least, greatest) = (Int.min_value(), Int.max_value())
   (x, width) = each((0, least), (0, greatest), (greatest, least))
-  expect five_by_five().cropped(Cell(x, 0), width, 1) fails OutOfBounds { width: 5, height: 5 }
+  expect numbered_plan(5, 5).cropped(Cell(x, 0), width, 1) fails OutOfBounds { width: 5, height: 5 }
 }
 
 test "a crop may end at the far corner, or be just that corner" {
-  room = five_by_five().cropped(Cell(3, 3), 2, 2)
+  room = numbered_plan(5, 5).cropped(Cell(3, 3), 2, 2)
   expect room.cell(Cell(0, 0)) == 33 and room.cell(Cell(1, 1)) == 44
-  expect five_by_five().cropped(Cell(5, 5), 0, 0).corners().size == 1
+  expect numbered_plan(5, 5).cropped(Cell(5, 5), 0, 0).corners().size == 1
 }

@@ -3,16 +3,16 @@ import wallgrid {
   Passage, Side, keep_existing, refuse_corner, refuse_edge, use_incoming,
 }
 import ./meeting { listen }
-import ./samples { Plan }
+import ./samples { Plan, numbered_plan }
 
 fn house() -> Plan {
-  var plan = Grid.filled_by(3, 4, cell => 10 * cell.y + cell.x, _ => Passage.wall, _ => false)
+  var plan = numbered_plan(3, 4)
   plan.set_edge(Cell(2, 1).edge(:east), :exit_only)
   plan
 }
 
 fn wing() -> Plan {
-  var plan = Grid.filled_by(2, 2, cell => 100 + 10 * cell.y + cell.x, _ => Passage.wall, _ => false)
+  var plan = numbered_plan(2, 2, first: 100)
   plan.set_corner(Corner(0, 1), true)
   plan.set_edge(Cell(0, 0).edge(:east), :open)
   plan

@@ -1,6 +1,6 @@
 import random
 import wallgrid { Cell, Edge, Side, outline, outline_loops }
-import ./samples { Near }
+import ./samples { Near, cells_by_bits }
 
 // Makes a region of the # signs in rows that are separated by slashes.
 fn shape(picture: Str) -> Set<Cell> {
@@ -79,12 +79,7 @@ test "two holes that touch at a corner share a loop" {
 
 test "every region of a 4 by 3 board is traced correctly" {
   for bits in 0..1 << 12 {
-    var region = Set<Cell>()
-    for i in 0..12 {
-      if ((bits >> i) & 1) == 1 { region.add(Cell(i % 4, i / 4)) }
-    }
-
-    expect is_traced_correctly(region)
+    expect is_traced_correctly(cells_by_bits(bits, Cell(0, 0), 4, 3))
   }
 }
 

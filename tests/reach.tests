@@ -1,13 +1,11 @@
 import random
 import wallgrid { Cell, Grid, OutOfBounds, Passage, Side }
-import ./samples { Extent }
-
-type Maze = Grid<Int, Passage, Bool>
+import ./samples { Extent, Plan }
 
 fn may_leave(passage: Passage) -> Bool { passage.can_leave }
 
 // A one-way door leads from the first cell into the second, and the rest is open to the east.
-fn hallway() -> Maze {
+fn hallway() -> Plan {
   var hall = Grid.filled(3, 1, 0, Passage.wall, false)
   hall.set_edge(Cell(0, 0).edge(:east), :exit_only)
   hall.set_edge(Cell(1, 0).edge(:east), :open)
@@ -51,7 +49,7 @@ test "the test's failure is passed on" {
 }
 
 // Sweeps the whole maze for cells that can be entered from a known one, once for each cell.
-fn swept(maze: Maze, start: Cell) -> Set<Cell> {
+fn swept(maze: Plan, start: Cell) -> Set<Cell> {
   var known = Set.of([start])
   for _ in maze.cells() {
     for cell in maze.cells() {

@@ -1,4 +1,4 @@
-// Grids in which every value is different, so that one in the wrong place is always noticed.
+// The grids, sets of cells and rules that several files of tests use.
 import random
 import wallgrid { Cell, Corner, Disagreement, Edge, EdgeValue, Grid, Passage, Piece }
 
@@ -22,7 +22,8 @@ pub type Extent = Int where 0 <= it <= 4
 // A coordinate in or just around a sample.
 pub type Near = Int where -2 <= it <= 6
 
-// Samples with different `series` have no value in common.
+// Every value is different, so one in the wrong place is always noticed. Samples with different
+// `series` have no value in common.
 pub fn numbered(width: Size, height: Size, series: Int = 1) -> Sample {
   Grid.filled_by(
     width,
@@ -67,9 +68,20 @@ pub fn cells_by_bits(bits: Int, at: Cell, width: Size, height: Size) -> Set<Cell
 
 pub type Plan = Grid<Int, Passage, Bool>
 
+// Its edges are all walls, and the cell (x, y) has the number `first + 10 * y + x`.
+pub fn numbered_plan(width: Size, height: Size, first: Int = 0, has_pillars: Bool = false) -> Plan {
+  Grid.filled_by(
+    width,
+    height,
+    cell => first + 10 * cell.y + cell.x,
+    _ => Passage.wall,
+    _ => has_pillars,
+  )
+}
+
 // It's all walls and pillars, apart from one one-way door.
 pub fn walled_plan() -> Plan {
-  var plan = Grid.filled_by(4, 3, cell => 10 * cell.y + cell.x, _ => Passage.wall, _ => true)
+  var plan = numbered_plan(4, 3, has_pillars: true)
   plan.set_edge(Cell(1, 1).edge(:east), :exit_only)
   plan
 }
