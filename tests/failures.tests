@@ -1,4 +1,5 @@
-// What a failed call says. The proofs only say when it fails.
+// Each failure's message, and what a failed call holds. The proofs say when a call fails, but only
+// a crop's say what it fails with.
 import wallgrid {
   Cell, Conflict, Corner, Edge, Grid, LengthMismatch, OutOfBounds, refuse_corner, refuse_edge,
 }
@@ -7,6 +8,9 @@ import ./samples { numbered }
 expect "{OutOfBounds { width: 3, height: 2 }}" == "outside the grid, which is 3 by 2 cells"
 expect "{LengthMismatch { existing: 3, incoming: 4 }}" == "can't join a side of 3 cells to one of 4"
 expect "{Conflict.corner(Corner(3, 2))}" == "the grids disagree on corner (3, 2)"
+
+expect "{Conflict.edge(Cell(2, 0).edge(:west))}"
+  == "the grids disagree on the west edge of cell (2, 0)"
 
 test "a patch that overhangs is refused before any rule is asked, however far away it is" {
   var grid = numbered(3, 2)

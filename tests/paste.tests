@@ -88,9 +88,6 @@ test "a paste that's refused at its last edge or corner changes nothing" {
   expect plan == before
 }
 
-expect "{Conflict.edge(Cell(2, 0).edge(:west))}"
-  == "the grids disagree on the west edge of cell (2, 0)"
-
 test "a patch with no width or no height still has each place settled only once" {
   (width, height) = (each(0..3), each(0..3))
   patch = numbered(width, height, series: 2)
