@@ -4,7 +4,7 @@ import wallgrid {
 }
 import ./drawing { draw, overlaid, slide }
 import ./meeting { listen }
-import ./samples { Arrow, Sample, numbered }
+import ./samples { Arrow, Sample, block, hall, numbered }
 
 test "every join of small grids matches putting their drawings side by side" {
   grid = numbered(each(0..3), each(0..3))
@@ -62,6 +62,14 @@ test "two halves join back together with nothing to settle" {
   (west, east) = (grid.cropped(Cell(0, 0), cut, 3), grid.cropped(Cell(cut, 0), 4 - cut, 3))
   expect west.joined(east, :east, refuse_edge, refuse_corner) == grid
   expect east.joined(west, :west, refuse_edge, refuse_corner) == grid
+}
+
+test "a grid with no width keeps its walls and pillars when a hall is joined to its west" {
+  plan = block(0, 4).joined(hall(), :west, keep_existing, keep_existing)
+  expect (plan.width, plan.height) == (4, 4)
+  expect plan.edges().filter(edge => plan.edge(edge) == :wall) == plan.border(:east)
+  expect plan.corners().filter(corner => plan.corner(corner) == true)
+    == List.filled_by(5, y => Corner(4, y))
 }
 
 test "flows that meet head on can be averaged, or refused" {

@@ -3,20 +3,18 @@ import wallgrid {
   refuse_corner, refuse_edge, use_incoming,
 }
 import ./meeting { Outcome, listen }
-import ./samples { Plan, cells_by_bits, l_cells, mark_corner, numbered, walled_plan }
+import ./samples { cells_by_bits, hall, l_cells, mark_corner, numbered, walled_plan }
 
 type Room = Piece<Int, Passage, Bool>
 
-fn open_plan() -> Plan { Grid.filled(4, 4, 0, Passage.open, false) }
-
 fn l_room() -> Room { walled_plan().lifted(l_cells()).0 }
 
-fn put_on_open_plan(room: Room, at: Cell) -> Outcome<Int, Passage, Bool> {
-  listen(open_plan(), :put_down(room, at), keep_existing, keep_existing)
+fn put_in_hall(room: Room, at: Cell) -> Outcome<Int, Passage, Bool> {
+  listen(hall(), :put_down(room, at), keep_existing, keep_existing)
 }
 
 test "an L replaces its cells and the walls between them, and asks about the rest" {
-  put = put_on_open_plan(l_room(), Cell(2, 0))
+  put = put_in_hall(l_room(), Cell(2, 0))
   expect put.edge_questions.size == 8 and put.corner_questions.size == 8
   expect put.edge_questions.has(Disagreement {
     at: Cell(3, 0).edge(:west),
@@ -24,7 +22,7 @@ test "an L replaces its cells and the walls between them, and asks about the res
     incoming: :entry_only,
   })
 
-  var expected = open_plan()
+  var expected = hall()
   expected.set_cell(Cell(2, 0), 11)
   expected.set_cell(Cell(2, 1), 21)
   expected.set_cell(Cell(3, 1), 22)
@@ -35,26 +33,26 @@ test "an L replaces its cells and the walls between them, and asks about the res
 
 test "the seam runs around a hole too, and the cell in it stays" {
   (ring, _) = walled_plan().lifted(cells_by_bits(0b111_101_111, Cell(0, 0), 3, 3))
-  put = put_on_open_plan(ring, Cell(0, 0))
+  put = put_in_hall(ring, Cell(0, 0))
   expect put.edge_questions.size == 16 and put.corner_questions.size == 16
   expect put.grid.cell(Cell(1, 1)) == 0
 }
 
 test "the corner where two cells touch is asked about once" {
   (pair, _) = walled_plan().lifted(Set.of([Cell(0, 0), Cell(1, 1)]))
-  put = put_on_open_plan(pair, Cell(0, 0))
+  put = put_in_hall(pair, Cell(0, 0))
   expect put.edge_questions.size == 8 and put.corner_questions.size == 7
 }
 
 test "a corner between four of a piece's cells is replaced without a question" {
   (square, _) = walled_plan().lifted(cells_by_bits(0b11_11, Cell(0, 0), 2, 2))
-  put = put_on_open_plan(square, Cell(0, 0))
+  put = put_in_hall(square, Cell(0, 0))
   expect put.edge_questions.size == 8 and put.corner_questions.size == 8
   expect put.grid.corner(Corner(1, 1)) == true and not put.asked_corners().has(Corner(1, 1))
 }
 
 test "a piece that overhangs is refused before any rule is asked, however far away it is" {
-  var plan = open_plan()
+  var plan = hall()
   far = each(Int.min_value(), -1, 3, Int.max_value())
   expect plan.put_down(
     l_room(),
@@ -62,13 +60,13 @@ test "a piece that overhangs is refused before any rule is asked, however far aw
     refuse_edge,
     refuse_corner,
   ) fails OutOfBounds { width: 4, height: 4 }
-  expect plan == open_plan()
+  expect plan == hall()
 }
 
 test "a piece that's refused at a corner changes nothing, though its edges were settled" {
-  var plan = open_plan()
+  var plan = hall()
   expect plan.put_down(l_room(), Cell(2, 0), use_incoming, refuse_corner) fails Conflict.corner(_)
-  expect plan == open_plan()
+  expect plan == hall()
 }
 
 test "a piece goes back where it came from with nothing to settle" {
@@ -78,11 +76,11 @@ test "a piece goes back where it came from with nothing to settle" {
 }
 
 test "an empty piece goes anywhere, and changes nothing" {
-  var plan = open_plan()
+  var plan = hall()
   (nothing, _) = walled_plan().lifted(Set())
   at = each(Cell(100, -100), Cell(1, 1), Cell(Int.min_value(), Int.max_value()))
   plan.put_down(nothing, at, refuse_edge, refuse_corner)
-  expect plan == open_plan()
+  expect plan == hall()
 }
 
 test "a full rectangle is asked about in the same order as its crop, and ends up the same" {

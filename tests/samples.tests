@@ -68,6 +68,14 @@ pub fn cells_by_bits(bits: Int, at: Cell, width: Size, height: Size) -> Set<Cell
 
 pub type Plan = Grid<Int, Passage, Bool>
 
+// These two differ on every cell, edge and corner.
+
+pub fn hall() -> Plan { Grid.filled(4, 4, 0, Passage.open, false) }
+
+pub fn block(width: Size, height: Size) -> Plan {
+  Grid.filled(width, height, 1, Passage.wall, true)
+}
+
 // Its edges are all walls, and the cell (x, y) has the number `first + 10 * y + x`.
 pub fn numbered_plan(width: Size, height: Size, first: Int = 0, has_pillars: Bool = false) -> Plan {
   Grid.filled_by(
