@@ -11,8 +11,10 @@ part src/positions
 part src/edge_values
 part src/grid
 part src/listing
+part src/placing
 part src/crop
 part src/transform
+part src/overwrite
 part src/seam
 part src/paste
 part src/join

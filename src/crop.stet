@@ -31,27 +31,3 @@ pub fn Grid.cropped(self, at: Cell, width: Int, height: Int) -> Grid<C, E, K> fa
     corner => @corner_at(corner.shifted(at.x, at.y)),
   )
 }
-
-fn Grid.has_room(self, at: Cell, width: Int, height: Int) -> Bool {
-  width >= 0 and height >= 0 and 0 <= at.x <= @width - width and 0 <= at.y <= @height - height
-}
-
-// These three say that what `piece` has at a position is also found in this grid, where the piece's
-// north-west cell is at `at`.
-
-pub spec fn Grid.shows_cell(self, piece: Grid<C, E, K>, at: Cell, cell: Cell) -> Bool {
-  not piece.has_cell(cell) or identical(piece.cell(cell), @cell(Cell(at.x + cell.x, at.y + cell.y)))
-}
-
-pub spec fn Grid.shows_edge(self, piece: Grid<C, E, K>, at: Cell, edge: Edge) -> Bool {
-  not piece.has_edge(edge)
-    or identical(
-      piece.edge(edge),
-      @edge(Cell(at.x + edge.cell.x, at.y + edge.cell.y).edge(edge.side)),
-    )
-}
-
-pub spec fn Grid.shows_corner(self, piece: Grid<C, E, K>, at: Cell, corner: Corner) -> Bool {
-  not piece.has_corner(corner)
-    or identical(piece.corner(corner), @corner(Corner(at.x + corner.x, at.y + corner.y)))
-}

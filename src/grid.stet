@@ -116,6 +116,11 @@ pub fn Grid.has_corner(self, corner: Corner) -> Bool {
   0 <= corner.x <= @width and 0 <= corner.y <= @height
 }
 
+// Whether a rectangle of this size fits in the grid, with its north-west cell at `at`.
+fn Grid.has_room(self, at: Cell, width: Int, height: Int) -> Bool {
+  width >= 0 and height >= 0 and 0 <= at.x <= @width - width and 0 <= at.y <= @height - height
+}
+
 // Returns the value itself, so `if edit grid.cell(cell) is some(value)` can change it in place.
 pub fn Grid.cell(self, cell: Cell) -> edit C? {
   if @has_cell(cell) { @cell_at(cell) } else { none }

@@ -208,28 +208,3 @@ pub spec fn Grid.shows_up_to_seam(self, piece: Grid<C, E, K>, at: Cell, side: Si
       piece.has_corner_on(side, Cell(0, 0), corner) or @shows_corner(piece, at, corner)
     })
 }
-
-// These two say whether a position is in line with one side of this grid, when it's placed at `at`.
-
-spec fn Grid.has_edge_on(self, side: Side, at: Cell, edge: Edge) -> Bool {
-  is_on_side(
-    side,
-    2 * (edge.cell.x - at.x) + 1 + edge.side.dx,
-    2 * (edge.cell.y - at.y) + 1 + edge.side.dy,
-    2 * @width,
-    2 * @height,
-  )
-}
-
-spec fn Grid.has_corner_on(self, side: Side, at: Cell, corner: Corner) -> Bool {
-  is_on_side(side, corner.x - at.x, corner.y - at.y, @width, @height)
-}
-
-spec fn is_on_side(side: Side, x: Int, y: Int, width: Int, height: Int) -> Bool {
-  match side {
-    :north => y == 0
-    :east => x == width
-    :south => y == height
-    :west => x == 0
-  }
-}

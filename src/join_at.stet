@@ -204,8 +204,3 @@ pub spec fn Grid.is_joined_corner(
     (none, none) => not @has_corner(corner) or identical(@corner(corner), some(filler))
   }
 }
-
-pub spec fn Grid.shifted_cell(self, cell: Cell, dx: Int, dy: Int) -> C? {
-  (x, y) = (cell.x + dx, cell.y + dy)
-  if 0 <= x < @width and 0 <= y < @height { @cell(Cell(x, y)) } else { none }
-}

@@ -29,10 +29,6 @@ pub fn outline(region: Set<Cell>) -> List<Edge> {
   edges
 }
 
-pub spec fn has_no_repeats(edges: [Edge]) -> Bool {
-  every i in 0..edges.size, j in 0..i { edges[i] != edges[j] }
-}
-
 // Whether the edge's own cell is in the region, and the cell across it isn't.
 pub spec fn is_on_outline(region: Set<Cell>, edge: Edge) -> Bool {
   region.has(edge.cell) and not any other in region {

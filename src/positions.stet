@@ -90,3 +90,10 @@ fn Cell.shifted(self, dx: Int, dy: Int) -> Cell { Cell(@x + dx, @y + dy) }
 fn Edge.shifted(self, dx: Int, dy: Int) -> Edge { @cell.shifted(dx, dy).edge(@side) }
 
 fn Corner.shifted(self, dx: Int, dy: Int) -> Corner { Corner(@x + dx, @y + dy) }
+
+// The rest of this file is terms that claims use.
+
+// Whether no edge is listed twice under the same name.
+pub spec fn has_no_repeats(edges: [Edge]) -> Bool {
+  every i in 0..edges.size, j in 0..i { edges[i] != edges[j] }
+}

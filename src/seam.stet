@@ -257,15 +257,3 @@ pub spec fn Grid.corner_refusal<C: Owned + Copy, E: EdgeValue, K: Owned + Copy +
 ) -> F? {
   refusal(corner, @corner(corner), incoming.shifted_corner(corner, -at.x, -at.y), rule)
 }
-
-// These two give the value that's dx east and dy south of a position, however far away that is.
-
-pub spec fn Grid.shifted_edge(self, edge: Edge, dx: Int, dy: Int) -> E? {
-  (x, y) = (edge.cell.x + dx, edge.cell.y + dy)
-  if -1 <= x <= @width and -1 <= y <= @height { @edge(Cell(x, y).edge(edge.side)) } else { none }
-}
-
-pub spec fn Grid.shifted_corner(self, corner: Corner, dx: Int, dy: Int) -> K? {
-  (x, y) = (corner.x + dx, corner.y + dy)
-  if 0 <= x <= @width and 0 <= y <= @height { @corner(Corner(x, y)) } else { none }
-}
