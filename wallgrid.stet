@@ -23,6 +23,12 @@ part src/outline
 part src/reach
 part src/piece
 part src/put_down
-part src/lemmas
-part src/piece_lemmas
-part src/piece_laws
+
+// Only proofs use these, so none of them is compiled.
+part src/lemmas/grid
+part src/lemmas/seam
+part src/lemmas/outline
+part src/lemmas/reach
+part src/lemmas/lifting
+part src/lemmas/turning
+part src/lemmas/put_down

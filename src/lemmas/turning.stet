@@ -1,6 +1,75 @@
-// Lemmas for the laws about pieces in proved.stet, which need to see inside one.
+// Lemmas about turning a piece.
 
 part of wallgrid
+
+// Whether `turned` has a cell, an edge or a corner just where this piece's end up.
+spec fn Piece.turns_into(self, transform: Transform, turned: Piece<C, E, K>) -> Bool {
+  turned.width == (if transform.transposes { @height } else { @width })
+    and turned.height == (if transform.transposes { @width } else { @height })
+    and (every cell: Cell {
+      if @values.has_cell(cell) {
+        turned.has_cell(@cell_after(transform, cell)) == @has_cell(cell)
+      }
+    })
+    and (every edge: Edge {
+      if @values.has_edge(edge) {
+        turned.has_edge(@edge_after(transform, edge)) == @has_edge(edge)
+      }
+    })
+    and every corner: Corner {
+      if @values.has_corner(corner) {
+        turned.has_corner(@corner_after(transform, corner)) == @has_corner(corner)
+      }
+    }
+}
+
+proof fn turning_keeps_a_piece_whole_and_snug<C: Owned + Copy, E: EdgeValue, K: Owned + Copy>(
+  piece: Piece<C, E, K>,
+  transform: Transform,
+  turned: Piece<C, E, K>,
+) {
+  require piece.turns_into(transform, turned)
+  claim if piece.is_whole() { turned.is_whole() }
+  claim if piece.is_snug() { turned.is_snug() }
+
+  spec back = transform.inverse()
+  prove every x in -2..=turned.width + 1, y in -2..=turned.height + 1 {
+    turned.covers(x, y) == piece.has_cell(turned.cell_after(back, Cell(x, y)))
+  }
+
+  if piece.is_whole() {
+    prove every edge: Edge {
+      turned.has_edge(edge) == (turned.cells_along(Cell(0, 0), edge) > 0)
+    } by {
+      if turned.values.has_edge(edge) {
+        spec from = turned.edge_after(back, edge)
+        prove piece.edge_after(transform, from) == edge and piece.values.has_edge(from)
+        prove turned.has_edge(edge) == piece.has_edge(from)
+        prove from.opposite().cell == turned.cell_after(back, edge.opposite().cell)
+        prove turned.cells_along(Cell(0, 0), edge) == piece.cells_along(Cell(0, 0), from)
+      }
+    }
+
+    prove every corner: Corner {
+      turned.has_corner(corner) == (turned.cells_around(Cell(0, 0), corner) > 0)
+    } by {
+      if turned.values.has_corner(corner) {
+        spec from = turned.corner_after(back, corner)
+        prove piece.corner_after(transform, from) == corner and piece.values.has_corner(from)
+        prove turned.has_corner(corner) == piece.has_corner(from)
+        prove turned.cells_around(Cell(0, 0), corner) == piece.cells_around(Cell(0, 0), from)
+      }
+    }
+  }
+
+  if piece.is_snug() and (piece.width > 0 or piece.height > 0) {
+    prove every side: Side {
+      any cell: Cell { turned.touches(side, cell) }
+    } by {
+      prove any cell: Cell { piece.touches(side.transformed(back), cell) }
+    }
+  }
+}
 
 // Whether `moved` is where this grid's `cells` end up.
 internal spec fn Grid.moves_cells(
@@ -132,62 +201,4 @@ proof fn a_snug_piece_bounds_its_cells<C: Owned + Copy, E: EdgeValue, K: Owned +
     prove any cell: Cell { piece.touches(:south, cell) }
     prove any cell: Cell { piece.touches(:west, cell) }
   }
-}
-
-internal proof fn there_is_one_way_to_lift<C: Owned + Copy, E: EdgeValue, K: Owned + Copy>(
-  grid: Grid<C, E, K>,
-  cells: Set<Cell>,
-  a: Piece<C, E, K>,
-  a_at: Cell,
-  b: Piece<C, E, K>,
-  b_at: Cell,
-) {
-  require grid.is_lifted_as(cells, a, a_at), grid.is_lifted_as(cells, b, b_at)
-  claim identical(a, b)
-
-  prove every x in -2..=a.width + 1, y in -2..=a.height + 1 { a.covers(x, y) == b.covers(x, y) }
-
-  same_values_same_grid(a.values, b.values)
-}
-
-// They have the same values and the same seam, wherever they're placed.
-internal proof fn a_full_rectangle_is_its_crop<C: Owned + Copy, E: EdgeValue, K: Owned + Copy>(
-  grid: Grid<C, E, K>,
-  cells: Set<Cell>,
-  piece: Piece<C, E, K>,
-  from: Cell,
-  patch: Grid<C, E, K>,
-  at: Cell,
-) {
-  require grid.is_lifted_as(cells, piece, from)
-  require patch.width == piece.width > 0, patch.height == piece.height > 0
-  require every cell: Cell { piece.has_cell(cell) == patch.has_cell(cell) }
-  require every cell: Cell { grid.shows_cell(patch, from, cell) }
-  require every edge: Edge { grid.shows_edge(patch, from, edge) }
-  require every corner: Corner { grid.shows_corner(patch, from, corner) }
-  claim every cell: Cell { identical(piece.cell(cell), patch.cell(cell)) }
-
-  claim every edge: Edge {
-    identical(piece.placed_edge(at, edge), patch.shifted_edge(edge, -at.x, -at.y))
-  }
-
-  claim every corner: Corner {
-    identical(piece.placed_corner(at, corner), patch.shifted_corner(corner, -at.x, -at.y))
-  }
-
-  claim every edge: Edge {
-    piece.is_entered_by(at, edge) == patch.is_entered_by(at, edge)
-  }
-
-  claim every edge: Edge {
-    (piece.cells_along(at, edge) == 1) == patch.has_rim_edge(at, edge)
-  }
-
-  claim every corner: Corner {
-    piece.has_seam_corner(at, corner) == patch.has_rim_corner(at, corner)
-  }
-
-  prove every edge: Edge { identical(piece.edge(edge), patch.edge(edge)) }
-
-  prove every corner: Corner { identical(piece.corner(corner), patch.corner(corner)) }
 }
