@@ -294,7 +294,7 @@ pub fn paste_within_rim<C: Owned + Copy, E: EdgeValue + Equal, K: Owned + Copy +
   prove every edge: Edge {
     if patch.has_rim_edge(at, edge) { identical(grid.edge(edge), before.edge(edge)) }
   } by {
-    shown_from_both_sides(grid, before, Cell(0, 0), edge)
+    matches_from_both_sides(grid, before, Cell(0, 0), edge)
   }
 }
 
@@ -308,19 +308,19 @@ pub fn join_onto<C: Owned + Copy, E: EdgeValue + Equal, K: Owned + Copy + Equal>
     Cell(if side is :west { other.width } else { 0 }, if side is :north { other.height } else { 0 })
 
   claim if succeeds {
-    every edge: Edge { result.shows_edge(grid, at, edge) }
+    every edge: Edge { result.matches_edge(grid, at, edge) }
   }
 
   claim if succeeds {
-    every corner: Corner { result.shows_corner(grid, at, corner) }
+    every corner: Corner { result.matches_corner(grid, at, corner) }
   }
 
   both = grid.joined(other, side, keep_existing, keep_existing)
 
   prove every edge: Edge {
-    if grid.has_edge(edge) { both.shows_edge(grid, at, edge) }
+    if grid.has_edge(edge) { both.matches_edge(grid, at, edge) }
   } by {
-    shown_from_both_sides(both, grid, at, edge)
+    matches_from_both_sides(both, grid, at, edge)
   }
 
   both
@@ -339,25 +339,25 @@ pub fn join_onto_at<C: Owned + Copy, E: EdgeValue + Equal, K: Owned + Copy + Equ
   spec other_at = other.place_beside(grid, side.opposite(), -offset)
 
   claim if succeeds {
-    every cell: Cell { result.shows_cell(grid, at, cell) }
+    every cell: Cell { result.matches_cell(grid, at, cell) }
   }
 
   claim if succeeds {
-    every cell: Cell { result.shows_cell(other, other_at, cell) }
+    every cell: Cell { result.matches_cell(other, other_at, cell) }
   }
 
   claim if succeeds {
-    every edge: Edge { result.shows_edge(grid, at, edge) }
+    every edge: Edge { result.matches_edge(grid, at, edge) }
   }
 
   claim if succeeds {
-    every corner: Corner { result.shows_corner(grid, at, corner) }
+    every corner: Corner { result.matches_corner(grid, at, corner) }
   }
 
   both = grid.joined_at(other, side, offset, filler, keep_existing, keep_existing)
 
   prove every cell: Cell {
-    if grid.has_cell(cell) { both.shows_cell(grid, at, cell) }
+    if grid.has_cell(cell) { both.matches_cell(grid, at, cell) }
   } by {
     prove both.is_joined_cell(
       grid,
@@ -370,7 +370,7 @@ pub fn join_onto_at<C: Owned + Copy, E: EdgeValue + Equal, K: Owned + Copy + Equ
   }
 
   prove every cell: Cell {
-    if other.has_cell(cell) { both.shows_cell(other, other_at, cell) }
+    if other.has_cell(cell) { both.matches_cell(other, other_at, cell) }
   } by {
     prove both.is_joined_cell(
       grid,
@@ -383,13 +383,13 @@ pub fn join_onto_at<C: Owned + Copy, E: EdgeValue + Equal, K: Owned + Copy + Equ
   }
 
   prove every edge: Edge {
-    if grid.has_edge(edge) { both.shows_edge(grid, at, edge) }
+    if grid.has_edge(edge) { both.matches_edge(grid, at, edge) }
   } by {
-    shown_from_both_sides(both, grid, at, edge)
+    matches_from_both_sides(both, grid, at, edge)
   }
 
   prove every corner: Corner {
-    if grid.has_corner(corner) { both.shows_corner(grid, at, corner) }
+    if grid.has_corner(corner) { both.matches_corner(grid, at, corner) }
   } by {
     prove both.is_joined_corner(
       grid,
@@ -444,10 +444,10 @@ pub fn join_at_zero_and_plainly<C: Owned + Copy, E: EdgeValue + Equal, K: Owned 
         prove grid.has_border_corner(side, ours)
         prove identical(one.shifted_corner(ours, at.x, at.y), two.shifted_corner(ours, at.x, at.y))
       } else if grid.has_corner(ours) {
-        prove two.shows_corner(grid, at, ours)
+        prove two.matches_corner(grid, at, ours)
       } else {
         prove other.has_corner(theirs)
-        prove two.shows_corner(other, other_at, theirs)
+        prove two.matches_corner(other, other_at, theirs)
       }
     }
 
@@ -462,17 +462,17 @@ pub fn join_at_zero_and_plainly<C: Owned + Copy, E: EdgeValue + Equal, K: Owned 
         prove identical(one.shifted_edge(ours, at.x, at.y), two.shifted_edge(ours, at.x, at.y))
       } else if grid.has_edge(ours) {
         prove not other.has_edge(theirs)
-        prove two.shows_edge(grid, at, ours)
+        prove two.matches_edge(grid, at, ours)
       } else {
         prove other.has_edge(theirs)
-        prove two.shows_edge(other, other_at, theirs)
+        prove two.matches_edge(other, other_at, theirs)
       }
     }
 
     prove every edge: Edge {
       if one.has_edge(edge) { one.same_edge(two, edge) }
     } by {
-      shown_from_both_sides(two, one, Cell(0, 0), edge)
+      matches_from_both_sides(two, one, Cell(0, 0), edge)
     }
 
     same_values_same_grid(one, two)
@@ -640,7 +640,7 @@ pub fn put_down_and_paste<C: Owned + Copy, E: EdgeValue + Equal, K: Owned + Copy
     prove every edge: Edge {
       if put.has_edge(edge) { put.same_edge(pasted, edge) }
     } by {
-      if patch.has_rim_edge(at, edge) { shown_from_both_sides(pasted, put, Cell(0, 0), edge) }
+      if patch.has_rim_edge(at, edge) { matches_from_both_sides(pasted, put, Cell(0, 0), edge) }
     }
 
     same_values_same_grid(put, pasted)
@@ -650,14 +650,14 @@ pub fn put_down_and_paste<C: Owned + Copy, E: EdgeValue + Equal, K: Owned + Copy
 }
 
 // An edge that's found in its place from one side is found there from the other.
-proof fn shown_from_both_sides<C: Owned + Copy, E: EdgeValue, K: Owned + Copy>(
+proof fn matches_from_both_sides<C: Owned + Copy, E: EdgeValue, K: Owned + Copy>(
   grid: Grid<C, E, K>,
-  piece: Grid<C, E, K>,
+  inner: Grid<C, E, K>,
   at: Cell,
   edge: Edge,
 ) {
-  require piece.has_edge(edge), 0 <= at.x <= grid.width, 0 <= at.y <= grid.height
-  claim if grid.shows_edge(piece, at, edge.opposite()) { grid.shows_edge(piece, at, edge) }
+  require inner.has_edge(edge), 0 <= at.x <= grid.width, 0 <= at.y <= grid.height
+  claim if grid.matches_edge(inner, at, edge.opposite()) { grid.matches_edge(inner, at, edge) }
 
   edge_value_laws<E>()
 }

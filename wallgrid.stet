@@ -23,6 +23,7 @@ part src/outline
 part src/reach
 part src/piece
 part src/put_down
+part src/old_names
 
 // Only proofs use these, so none of them is compiled.
 part src/lemmas/grid

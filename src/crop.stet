@@ -10,15 +10,15 @@ pub fn Grid.cropped(self, at: Cell, width: Int, height: Int) -> Grid<C, E, K> fa
   claim if fails problem { problem == OutOfBounds { width: @width, height: @height } }
   claim if succeeds { result.width == width and result.height == height }
   claim if succeeds {
-    every cell: Cell { @shows_cell(result, at, cell) }
+    every cell: Cell { @matches_cell(result, at, cell) }
   }
 
   claim if succeeds {
-    every edge: Edge { @shows_edge(result, at, edge) }
+    every edge: Edge { @matches_edge(result, at, edge) }
   }
 
   claim if succeeds {
-    every corner: Corner { @shows_corner(result, at, corner) }
+    every corner: Corner { @matches_corner(result, at, corner) }
   }
 
   proof edge_value_laws<E>()

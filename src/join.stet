@@ -49,8 +49,8 @@ pub fn Grid.joined<C: Owned + Copy, E: EdgeValue + Equal, K: Owned + Copy + Equa
     result.height == @height + if is_across { 0 } else { other.height }
   }
 
-  claim if succeeds { result.shows_up_to_seam(self, self_at, side) }
-  claim if succeeds { result.shows_up_to_seam(other, other_at, side.opposite()) }
+  claim if succeeds { result.matches_up_to_seam(self, self_at, side) }
+  claim if succeeds { result.matches_up_to_seam(other, other_at, side.opposite()) }
   claim if succeeds {
     every edge: Edge {
       if @has_border_edge(side, edge) {
@@ -115,8 +115,8 @@ fn Grid.followed_by(self, other: Grid<C, E, K>, side: Side) -> Grid<C, E, K> {
   require side is :east | :south, @length(side) == other.length(side)
   claim result.width == @attachment(side).x + other.width
   claim result.height == @attachment(side).y + other.height
-  claim result.shows_up_to_seam(self, Cell(0, 0), side)
-  claim result.shows_up_to_seam(other, @attachment(side), side.opposite())
+  claim result.matches_up_to_seam(self, Cell(0, 0), side)
+  claim result.matches_up_to_seam(other, @attachment(side), side.opposite())
 
   proof edge_value_laws<E>()
   at = @attachment(side)
@@ -137,7 +137,7 @@ fn Grid.followed_by(self, other: Grid<C, E, K>, side: Side) -> Grid<C, E, K> {
     },
   )
 
-  prove every cell: Cell { both.shows_cell(other, at, cell) } by {
+  prove every cell: Cell { both.matches_cell(other, at, cell) } by {
     spec moved = cell.shifted(at.x, at.y)
     prove if other.has_cell(cell) { both.has_cell(moved) and not @has_cell(moved) }
     prove if other.has_cell(cell) { moved.shifted(-at.x, -at.y) == cell }
@@ -149,7 +149,7 @@ fn Grid.followed_by(self, other: Grid<C, E, K>, side: Side) -> Grid<C, E, K> {
   }
 
   prove every edge: Edge {
-    other.has_edge_on(side.opposite(), Cell(0, 0), edge) or both.shows_edge(other, at, edge)
+    other.has_edge_on(side.opposite(), Cell(0, 0), edge) or both.matches_edge(other, at, edge)
   } by {
     spec moved = edge.shifted(at.x, at.y)
     spec is_new = other.has_edge(edge) and not other.has_edge_on(side.opposite(), Cell(0, 0), edge)
@@ -170,7 +170,8 @@ fn Grid.followed_by(self, other: Grid<C, E, K>, side: Side) -> Grid<C, E, K> {
   }
 
   prove every corner: Corner {
-    other.has_corner_on(side.opposite(), Cell(0, 0), corner) or both.shows_corner(other, at, corner)
+    other.has_corner_on(side.opposite(), Cell(0, 0), corner)
+      or both.matches_corner(other, at, corner)
   } by {
     spec moved = corner.shifted(at.x, at.y)
     spec is_new =
@@ -196,15 +197,15 @@ fn Grid.attachment(self, side: Side) -> Cell {
   }
 }
 
-// Whether all of `piece` is found in this grid, apart from the edges and corners along one side.
-pub spec fn Grid.shows_up_to_seam(self, piece: Grid<C, E, K>, at: Cell, side: Side) -> Bool {
-  0 <= at.x <= @width - piece.width
-    and 0 <= at.y <= @height - piece.height
-    and (every cell: Cell { @shows_cell(piece, at, cell) })
+// Whether all of `inner` is found in this grid, apart from the edges and corners along one side.
+pub spec fn Grid.matches_up_to_seam(self, inner: Grid<C, E, K>, at: Cell, side: Side) -> Bool {
+  0 <= at.x <= @width - inner.width
+    and 0 <= at.y <= @height - inner.height
+    and (every cell: Cell { @matches_cell(inner, at, cell) })
     and (every edge: Edge {
-      piece.has_edge_on(side, Cell(0, 0), edge) or @shows_edge(piece, at, edge)
+      inner.has_edge_on(side, Cell(0, 0), edge) or @matches_edge(inner, at, edge)
     })
     and (every corner: Corner {
-      piece.has_corner_on(side, Cell(0, 0), corner) or @shows_corner(piece, at, corner)
+      inner.has_corner_on(side, Cell(0, 0), corner) or @matches_corner(inner, at, corner)
     })
 }

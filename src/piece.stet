@@ -223,12 +223,12 @@ pub spec fn Piece.is_whole(self) -> Bool {
 // Whether no smaller rectangle would hold it.
 pub spec fn Piece.is_snug(self) -> Bool {
   (@width == 0 and @height == 0) or every side: Side {
-    any cell: Cell { @touches(side, cell) }
+    any cell: Cell { @has_cell_against(side, cell) }
   }
 }
 
 // Whether this is one of the piece's cells, and is against that side of its rectangle.
-pub spec fn Piece.touches(self, side: Side, cell: Cell) -> Bool {
+pub spec fn Piece.has_cell_against(self, side: Side, cell: Cell) -> Bool {
   @has_cell(cell) and is_on_side(side, cell.x, cell.y, @width - 1, @height - 1)
 }
 

@@ -1,8 +1,9 @@
-// The terms in which claims say where one grid lies on another.
+// The terms in which claims say where a grid or a piece lies on another grid.
 
 part of wallgrid
 
 // These three give the value that's dx east and dy south of a position, however far away that is.
+// So a grid that's placed at `at` has `shifted_cell(cell, -at.x, -at.y)` over a cell below it.
 
 pub spec fn Grid.shifted_cell(self, cell: Cell, dx: Int, dy: Int) -> C? {
   (x, y) = (cell.x + dx, cell.y + dy)
@@ -19,24 +20,36 @@ pub spec fn Grid.shifted_corner(self, corner: Corner, dx: Int, dy: Int) -> K? {
   if 0 <= x <= @width and 0 <= y <= @height { @corner(Corner(x, y)) } else { none }
 }
 
-// These three say that what `piece` has at a position is also found in this grid, where the piece's
-// north-west cell is at `at`.
+// These two do the same for a piece.
 
-pub spec fn Grid.shows_cell(self, piece: Grid<C, E, K>, at: Cell, cell: Cell) -> Bool {
-  not piece.has_cell(cell) or identical(piece.cell(cell), @cell(Cell(at.x + cell.x, at.y + cell.y)))
+pub spec fn Piece.shifted_edge(self, edge: Edge, dx: Int, dy: Int) -> E? {
+  (x, y) = (edge.cell.x + dx, edge.cell.y + dy)
+  if -1 <= x <= @width and -1 <= y <= @height { @edge(Cell(x, y).edge(edge.side)) } else { none }
 }
 
-pub spec fn Grid.shows_edge(self, piece: Grid<C, E, K>, at: Cell, edge: Edge) -> Bool {
-  not piece.has_edge(edge)
+pub spec fn Piece.shifted_corner(self, corner: Corner, dx: Int, dy: Int) -> K? {
+  (x, y) = (corner.x + dx, corner.y + dy)
+  if 0 <= x <= @width and 0 <= y <= @height { @corner(Corner(x, y)) } else { none }
+}
+
+// These three say that what `inner` has at a position is also found in this grid, when its
+// north-west cell is at `at`.
+
+pub spec fn Grid.matches_cell(self, inner: Grid<C, E, K>, at: Cell, cell: Cell) -> Bool {
+  not inner.has_cell(cell) or identical(inner.cell(cell), @cell(Cell(at.x + cell.x, at.y + cell.y)))
+}
+
+pub spec fn Grid.matches_edge(self, inner: Grid<C, E, K>, at: Cell, edge: Edge) -> Bool {
+  not inner.has_edge(edge)
     or identical(
-      piece.edge(edge),
+      inner.edge(edge),
       @edge(Cell(at.x + edge.cell.x, at.y + edge.cell.y).edge(edge.side)),
     )
 }
 
-pub spec fn Grid.shows_corner(self, piece: Grid<C, E, K>, at: Cell, corner: Corner) -> Bool {
-  not piece.has_corner(corner)
-    or identical(piece.corner(corner), @corner(Corner(at.x + corner.x, at.y + corner.y)))
+pub spec fn Grid.matches_corner(self, inner: Grid<C, E, K>, at: Cell, corner: Corner) -> Bool {
+  not inner.has_corner(corner)
+    or identical(inner.corner(corner), @corner(Corner(at.x + corner.x, at.y + corner.y)))
 }
 
 // These two say whether a position is in line with one side of this grid, when it's placed at `at`.

@@ -42,7 +42,13 @@ pub fn Grid.put_down<C: Owned + Copy, E: EdgeValue + Equal, K: Owned + Copy + Eq
   claim if succeeds and piece.is_whole() {
     every edge: Edge {
       if piece.is_entered_by(at, edge) {
-        is_settled(@edge(edge), edge, (old self).edge(edge), piece.placed_edge(at, edge), edge_rule)
+        is_settled(
+          @edge(edge),
+          edge,
+          (old self).edge(edge),
+          piece.shifted_edge(edge, -at.x, -at.y),
+          edge_rule,
+        )
       }
     }
   }
@@ -54,7 +60,7 @@ pub fn Grid.put_down<C: Owned + Copy, E: EdgeValue + Equal, K: Owned + Copy + Eq
           @corner(corner),
           corner,
           (old self).corner(corner),
-          piece.placed_corner(at, corner),
+          piece.shifted_corner(corner, -at.x, -at.y),
           corner_rule,
         )
       }
@@ -228,7 +234,7 @@ pub spec fn Grid.is_put_edge(
 ) -> Bool {
   match piece.cells_along(at, edge) {
     0 => identical(@edge(edge), before.edge(edge))
-    2 => identical(@edge(edge), piece.placed_edge(at, edge))
+    2 => identical(@edge(edge), piece.shifted_edge(edge, -at.x, -at.y))
     else => true
   }
 }
@@ -242,7 +248,7 @@ pub spec fn Grid.is_put_corner(
 ) -> Bool {
   match piece.cells_around(at, corner) {
     0 => identical(@corner(corner), before.corner(corner))
-    4 => identical(@corner(corner), piece.placed_corner(at, corner))
+    4 => identical(@corner(corner), piece.shifted_corner(corner, -at.x, -at.y))
     else => true
   }
 }
@@ -257,16 +263,20 @@ pub spec fn Grid.refuses<C: Owned + Copy, E: EdgeValue + Equal, K: Owned + Copy 
 ) -> Bool {
   (any edge: Edge {
     piece.is_entered_by(at, edge)
-      and refusal(edge, @edge(edge), piece.placed_edge(at, edge), edge_rule) is not none
+      and refusal(edge, @edge(edge), piece.shifted_edge(edge, -at.x, -at.y), edge_rule) is not none
   })
     or any corner: Corner {
       piece.has_seam_corner(at, corner)
-        and refusal(corner, @corner(corner), piece.placed_corner(at, corner), corner_rule)
-          is not none
+        and refusal(
+          corner,
+          @corner(corner),
+          piece.shifted_corner(corner, -at.x, -at.y),
+          corner_rule,
+        ) is not none
     }
 }
 
-// These four are about a position in the grid on which the piece is placed at `at`.
+// These two are about a position in the grid on which the piece is placed at `at`.
 
 // Whether the edge leads from a cell that isn't the piece's into one that is.
 pub spec fn Piece.is_entered_by(self, at: Cell, edge: Edge) -> Bool {
@@ -276,14 +286,4 @@ pub spec fn Piece.is_entered_by(self, at: Cell, edge: Edge) -> Bool {
 
 pub spec fn Piece.has_seam_corner(self, at: Cell, corner: Corner) -> Bool {
   0 < @cells_around(at, corner) < 4
-}
-
-pub spec fn Piece.placed_edge(self, at: Cell, edge: Edge) -> E? {
-  (x, y) = (edge.cell.x - at.x, edge.cell.y - at.y)
-  if -1 <= x <= @width and -1 <= y <= @height { @edge(Cell(x, y).edge(edge.side)) } else { none }
-}
-
-pub spec fn Piece.placed_corner(self, at: Cell, corner: Corner) -> K? {
-  (x, y) = (corner.x - at.x, corner.y - at.y)
-  if 0 <= x <= @width and 0 <= y <= @height { @corner(Corner(x, y)) } else { none }
 }

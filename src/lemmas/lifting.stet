@@ -84,7 +84,7 @@ proof fn lifted_pieces_are_whole_and_snug<C: Owned + Copy, E: EdgeValue, K: Owne
 
   prove every cell in cells, side in Side.all {
     if is_on_side(side, cell.x - at.x, cell.y - at.y, piece.width - 1, piece.height - 1) {
-      piece.touches(side, Cell(cell.x - at.x, cell.y - at.y))
+      piece.has_cell_against(side, Cell(cell.x - at.x, cell.y - at.y))
     }
   }
 }

@@ -78,21 +78,21 @@ spec fn Grid.has_patch(self, piece: Piece<C, E, K>, at: Cell, patch: Grid<C, E, 
       if piece.has_cell(cell) {
         identical(patch.cell(cell), piece.cell(cell))
       } else {
-        @shows_cell(patch, at, cell)
+        @matches_cell(patch, at, cell)
       }
     })
     and (every edge: Edge {
       if piece.has_edge(edge) {
         identical(patch.edge(edge), piece.edge(edge))
       } else {
-        @shows_edge(patch, at, edge)
+        @matches_edge(patch, at, edge)
       }
     })
     and every corner: Corner {
       if piece.has_corner(corner) {
         identical(patch.corner(corner), piece.corner(corner))
       } else {
-        @shows_corner(patch, at, corner)
+        @matches_corner(patch, at, corner)
       }
     }
 }
@@ -106,13 +106,16 @@ proof fn a_patch_offers_the_piece<C: Owned + Copy, E: EdgeValue, K: Owned + Copy
   require grid.has_patch(piece, at, patch)
   claim every edge: Edge {
     if piece.is_whole() and piece.cells_along(at, edge) > 0 {
-      identical(patch.shifted_edge(edge, -at.x, -at.y), piece.placed_edge(at, edge))
+      identical(patch.shifted_edge(edge, -at.x, -at.y), piece.shifted_edge(edge, -at.x, -at.y))
     }
   }
 
   claim every corner: Corner {
     if piece.is_whole() and piece.cells_around(at, corner) > 0 {
-      identical(patch.shifted_corner(corner, -at.x, -at.y), piece.placed_corner(at, corner))
+      identical(
+        patch.shifted_corner(corner, -at.x, -at.y),
+        piece.shifted_corner(corner, -at.x, -at.y),
+      )
     }
   }
 }
@@ -167,17 +170,20 @@ internal proof fn a_full_rectangle_is_its_crop<C: Owned + Copy, E: EdgeValue, K:
   require grid.is_lifted_as(cells, piece, from)
   require patch.width == piece.width > 0, patch.height == piece.height > 0
   require every cell: Cell { piece.has_cell(cell) == patch.has_cell(cell) }
-  require every cell: Cell { grid.shows_cell(patch, from, cell) }
-  require every edge: Edge { grid.shows_edge(patch, from, edge) }
-  require every corner: Corner { grid.shows_corner(patch, from, corner) }
+  require every cell: Cell { grid.matches_cell(patch, from, cell) }
+  require every edge: Edge { grid.matches_edge(patch, from, edge) }
+  require every corner: Corner { grid.matches_corner(patch, from, corner) }
   claim every cell: Cell { identical(piece.cell(cell), patch.cell(cell)) }
 
   claim every edge: Edge {
-    identical(piece.placed_edge(at, edge), patch.shifted_edge(edge, -at.x, -at.y))
+    identical(piece.shifted_edge(edge, -at.x, -at.y), patch.shifted_edge(edge, -at.x, -at.y))
   }
 
   claim every corner: Corner {
-    identical(piece.placed_corner(at, corner), patch.shifted_corner(corner, -at.x, -at.y))
+    identical(
+      piece.shifted_corner(corner, -at.x, -at.y),
+      patch.shifted_corner(corner, -at.x, -at.y),
+    )
   }
 
   claim every edge: Edge {

@@ -43,11 +43,11 @@ proof fn stitching_leaves_the_rest<C: Owned + Copy, E: EdgeValue, K: Owned + Cop
   after: Grid<C, E, K>,
   seam: Seam<E, K>,
   origin: Cell,
-  piece: Grid<C, E, K>,
+  inner: Grid<C, E, K>,
   at: Cell,
   side: Side,
 ) {
-  require before.shows_up_to_seam(piece, at, side)
+  require before.matches_up_to_seam(inner, at, side)
   require after.width == before.width,
     after.height == before.height,
     identical(after.cell_values, before.cell_values)
@@ -57,17 +57,17 @@ proof fn stitching_leaves_the_rest<C: Owned + Copy, E: EdgeValue, K: Owned + Cop
   }
 
   require every edge: Edge {
-    if seam.has_edge(edge, origin) { piece.has_edge_on(side, at, edge) }
+    if seam.has_edge(edge, origin) { inner.has_edge_on(side, at, edge) }
   }
 
   require every corner: Corner {
-    if seam.has_corner(corner, origin) { piece.has_corner_on(side, at, corner) }
+    if seam.has_corner(corner, origin) { inner.has_corner_on(side, at, corner) }
   }
 
-  claim after.shows_up_to_seam(piece, at, side)
+  claim after.matches_up_to_seam(inner, at, side)
 
   prove every corner: Corner {
-    piece.has_corner_on(side, Cell(0, 0), corner) or after.shows_corner(piece, at, corner)
+    inner.has_corner_on(side, Cell(0, 0), corner) or after.matches_corner(inner, at, corner)
   } by {
     prove not seam.has_corner(corner.shifted(at.x, at.y), origin)
   }

@@ -64,9 +64,9 @@ proof fn turning_keeps_a_piece_whole_and_snug<C: Owned + Copy, E: EdgeValue, K: 
 
   if piece.is_snug() and (piece.width > 0 or piece.height > 0) {
     prove every side: Side {
-      any cell: Cell { turned.touches(side, cell) }
+      any cell: Cell { turned.has_cell_against(side, cell) }
     } by {
-      prove any cell: Cell { piece.touches(side.transformed(back), cell) }
+      prove any cell: Cell { piece.has_cell_against(side.transformed(back), cell) }
     }
   }
 }
@@ -196,9 +196,9 @@ proof fn a_snug_piece_bounds_its_cells<C: Owned + Copy, E: EdgeValue, K: Owned +
   }
 
   if piece.width > 0 or piece.height > 0 {
-    prove any cell: Cell { piece.touches(:north, cell) }
-    prove any cell: Cell { piece.touches(:east, cell) }
-    prove any cell: Cell { piece.touches(:south, cell) }
-    prove any cell: Cell { piece.touches(:west, cell) }
+    prove any cell: Cell { piece.has_cell_against(:north, cell) }
+    prove any cell: Cell { piece.has_cell_against(:east, cell) }
+    prove any cell: Cell { piece.has_cell_against(:south, cell) }
+    prove any cell: Cell { piece.has_cell_against(:west, cell) }
   }
 }
