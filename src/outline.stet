@@ -108,8 +108,7 @@ pub spec fn is_path(region: Set<Cell>, edges: [Edge]) -> Bool {
 pub spec fn leads_to(region: Set<Cell>, from: Edge, to: Edge) -> Bool {
   is_on_outline(region, from)
     and is_on_outline(region, to)
-    and 2 * from.cell.x + from.side.dx - from.side.dy == 2 * to.cell.x + to.side.dx + to.side.dy
-    and 2 * from.cell.y + from.side.dy + from.side.dx == 2 * to.cell.y + to.side.dy - to.side.dx
+    and from.end_point() == to.start_point()
     and (to.cell == from.cell or not is_on_outline(region, from.cell.edge(from.side.clockwise())))
 }
 

@@ -134,14 +134,9 @@ fn Grid.rim_corners(self, at: Cell) -> List<Corner> {
 
 // These two say whether a position is on this grid's rim, when it's placed at `at`.
 
-// An edge is placed by its midpoint, in half cells.
 pub spec fn Grid.has_rim_edge(self, at: Cell, edge: Edge) -> Bool {
-  is_on_rim(
-    2 * (edge.cell.x - at.x) + 1 + edge.side.dx,
-    2 * (edge.cell.y - at.y) + 1 + edge.side.dy,
-    2 * @width,
-    2 * @height,
-  )
+  middle = edge.midpoint().relative_to(at)
+  is_on_rim(middle.x, middle.y, 2 * @width, 2 * @height)
 }
 
 pub spec fn Grid.has_rim_corner(self, at: Cell, corner: Corner) -> Bool {

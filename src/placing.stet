@@ -55,13 +55,8 @@ pub spec fn Grid.matches_corner(self, inner: Grid<C, E, K>, at: Cell, corner: Co
 // These two say whether a position is in line with one side of this grid, when it's placed at `at`.
 
 spec fn Grid.has_edge_on(self, side: Side, at: Cell, edge: Edge) -> Bool {
-  is_on_side(
-    side,
-    2 * (edge.cell.x - at.x) + 1 + edge.side.dx,
-    2 * (edge.cell.y - at.y) + 1 + edge.side.dy,
-    2 * @width,
-    2 * @height,
-  )
+  middle = edge.midpoint().relative_to(at)
+  is_on_side(side, middle.x, middle.y, 2 * @width, 2 * @height)
 }
 
 spec fn Grid.has_corner_on(self, side: Side, at: Cell, corner: Corner) -> Bool {

@@ -97,3 +97,40 @@ fn Corner.shifted(self, dx: Int, dy: Int) -> Corner { Corner(@x + dx, @y + dy) }
 pub spec fn has_no_repeats(edges: [Edge]) -> Bool {
   every i in 0..edges.size, j in 0..i { edges[i] != edges[j] }
 }
+
+// A point of the plane, counted in half cells so that the middle of an edge is a whole number too.
+// The corner (x, y) is at (2x, 2y), and the middle of the cell (x, y) at (2x + 1, 2y + 1).
+spec data Point { x: Int, y: Int }
+
+spec fn Corner.point(self) -> Point { Point { x: 2 * @x, y: 2 * @y } }
+
+// An edge has the same midpoint whichever side it's named from.
+spec fn Edge.midpoint(self) -> Point {
+  Point { x: 2 * @cell.x + 1 + @side.dx, y: 2 * @cell.y + 1 + @side.dy }
+}
+
+// These two are where `start` and `end` are, but can't overflow.
+
+spec fn Edge.start_point(self) -> Point {
+  middle = @midpoint()
+  Point { x: middle.x + @side.dy, y: middle.y - @side.dx }
+}
+
+spec fn Edge.end_point(self) -> Point {
+  middle = @midpoint()
+  Point { x: middle.x - @side.dy, y: middle.y + @side.dx }
+}
+
+// The same point, counted from the north-west corner of `origin`.
+spec fn Point.relative_to(self, origin: Cell) -> Point {
+  Point { x: @x - 2 * origin.x, y: @y - 2 * origin.y }
+}
+
+// Whether `a`, which is counted from `origin`, is `b` or its opposite.
+spec fn is_same_edge(a: Edge, origin: Cell, b: Edge) -> Bool {
+  a.midpoint() == b.midpoint().relative_to(origin)
+}
+
+spec fn is_end_of(edge: Edge, corner: Corner) -> Bool {
+  corner.point() == edge.start_point() or corner.point() == edge.end_point()
+}

@@ -18,13 +18,6 @@ proof fn a_snug_piece_fits_if_its_cells_do<C: Owned + Copy, E: EdgeValue, K: Own
   }
 }
 
-// The corner is half a cell along from the edge's midpoint.
-spec fn is_end_of(edge: Edge, corner: Corner) -> Bool {
-  dx = 2 * corner.x - (2 * edge.cell.x + 1 + edge.side.dx)
-  dy = 2 * corner.y - (2 * edge.cell.y + 1 + edge.side.dy)
-  -1 <= dx <= 1 and -1 <= dy <= 1
-}
-
 // Going round a corner that's only partly the piece's, one has to step into the piece somewhere.
 proof fn seam_corners_end_seam_edges<C: Owned + Copy, E: EdgeValue, K: Owned + Copy>(
   piece: Piece<C, E, K>,

@@ -6,12 +6,6 @@ spec fn Seam.has_edge(self, edge: Edge, origin: Cell) -> Bool {
   any entry in @edges { is_same_edge(entry.0, origin, edge) }
 }
 
-// Compares midpoints, so it doesn't matter which side either edge is named from.
-spec fn is_same_edge(a: Edge, origin: Cell, b: Edge) -> Bool {
-  2 * (a.cell.x + origin.x) + a.side.dx == 2 * b.cell.x + b.side.dx
-    and 2 * (a.cell.y + origin.y) + a.side.dy == 2 * b.cell.y + b.side.dy
-}
-
 spec fn Seam.has_corner(self, corner: Corner, origin: Cell) -> Bool {
   any entry in @corners {
     entry.0.x + origin.x == corner.x and entry.0.y + origin.y == corner.y
