@@ -16,6 +16,7 @@ part src/crop
 part src/transform
 part src/overwrite
 part src/seam
+part src/rim
 part src/paste
 part src/join
 part src/join_at

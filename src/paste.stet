@@ -74,64 +74,6 @@ pub fn Grid.paste<C: Owned + Copy, E: EdgeValue + Equal, K: Owned + Copy + Equal
   @stitch(seam, Cell(0, 0))
 }
 
-// The edges around this grid when it's placed at `at`, each once and looking in.
-fn Grid.rim_edges(self, at: Cell) -> List<Edge> {
-  claim every edge in result { @is_entered_by(at, edge) }
-  claim every edge: Edge {
-    if @is_entered_by(at, edge) { result.has(edge) }
-  }
-
-  claim has_no_repeats(result)
-
-  var edges = @border(:north) + @border(:west)
-
-  // With no height or no width, two sides are the same line, which is seen looking south or east.
-  if @height > 0 { edges += @border(:south) }
-  if @width > 0 { edges += @border(:east) }
-  rim = edges.map(edge => edge.opposite().shifted(at.x, at.y))
-
-  prove every edge: Edge {
-    if @is_entered_by(at, edge) { rim.has(edge) }
-  } by {
-    spec outward = Cell(edge.cell.x - at.x + edge.side.dx, edge.cell.y - at.y + edge.side.dy)
-      .edge(edge.side.opposite())
-    prove @has_border_edge(outward.side, outward)
-    prove edges.has(outward)
-  }
-
-  rim
-}
-
-// The corners around this grid when it's placed at `at`, each once.
-fn Grid.rim_corners(self, at: Cell) -> List<Corner> {
-  claim every corner: Corner { result.has(corner) == @has_rim_corner(at, corner) }
-  claim result.all_distinct(corner => corner)
-
-  var corners = Set<Corner>()
-  for done, side in Side.all {
-    invariant every corner: Corner {
-      corners.has(corner)
-        == (@has_corner(corner)
-          and ((done > 0 and corner.y == 0)
-            or (done > 1 and corner.x == @width)
-            or (done > 2 and corner.y == @height)
-            or (done > 3 and corner.x == 0)))
-    }
-
-    corners.extend(@border_corners(side))
-  }
-
-  rim = corners.map(corner => corner.shifted(at.x, at.y))
-
-  prove every corner: Corner {
-    if @has_rim_corner(at, corner) { rim.has(corner) }
-  } by {
-    prove corners.has(Corner(corner.x - at.x, corner.y - at.y))
-  }
-
-  rim
-}
-
 // These two say whether a position is on this grid's rim, when it's placed at `at`.
 
 pub spec fn Grid.has_rim_edge(self, at: Cell, edge: Edge) -> Bool {

@@ -74,8 +74,8 @@ pub fn Grid.put_down<C: Owned + Copy, E: EdgeValue + Equal, K: Owned + Copy + Eq
 
   // From here on it's a paste, whose seam follows the piece's outline.
   patch = @patch_for(piece, at)
-  edges = piece.seam_edges(at)
-  corners = ends(edges)
+  edges = piece.rim_edges(at)
+  corners = corners_along(edges)
   proof seam_corners_end_seam_edges(piece, at, edges)
   proof a_patch_offers_the_piece(self, piece, at, patch)
   prove every edge in edges { @has_edge(edge) }
@@ -108,102 +108,6 @@ fn Grid.patch_for(self, piece: Piece<C, E, K>, at: Cell) -> Grid<C, E, K> {
     edge => piece.edge(edge) else @edge_at(edge.shifted(at.x, at.y)),
     corner => piece.corner(corner) else @corner_at(corner.shifted(at.x, at.y)),
   )
-}
-
-// These two list a seam. For a full rectangle they keep the order of `rim_edges` and `rim_corners`,
-// so that a rule can't tell it from a paste.
-
-// The edges around this piece when it's placed at `at`, each once and looking in.
-fn Piece.seam_edges(self, at: Cell) -> List<Edge> {
-  claim every edge in result { @is_entered_by(at, edge) }
-  claim every edge: Edge {
-    if @is_entered_by(at, edge) { result.has(edge) }
-  }
-
-  claim has_no_repeats(result)
-
-  cells = @cells()
-  rim = outline(cells)
-  var edges = List<Edge>()
-  for done, side in [Side.north, Side.west, Side.south, Side.east] {
-    invariant has_no_repeats(edges)
-    invariant every edge: Edge {
-      edges.has(edge)
-        == (rim.has(edge)
-          and ((done > 0 and edge.side == :north)
-            or (done > 1 and edge.side == :west)
-            or (done > 2 and edge.side == :south)
-            or (done > 3 and edge.side == :east)))
-    }
-
-    edges += rim.filter(edge => edge.side == side)
-  }
-
-  prove every edge: Edge {
-    edges.has(edge) == (@has_cell(edge.cell) and @cells_along(Cell(0, 0), edge) == 1)
-  } by {
-    prove edges.has(edge) == is_on_outline(cells, edge)
-    prove if @has_cell(edge.cell) {
-      is_on_outline(cells, edge) == not cells.has(edge.opposite().cell)
-    }
-  }
-
-  seam = edges.map(edge => edge.opposite().shifted(at.x, at.y))
-
-  prove every edge: Edge {
-    if @is_entered_by(at, edge) { seam.has(edge) }
-  } by {
-    spec outward = Cell(edge.cell.x - at.x + edge.side.dx, edge.cell.y - at.y + edge.side.dy)
-      .edge(edge.side.opposite())
-    prove edges.has(outward)
-  }
-
-  seam
-}
-
-// The corners at the ends of these edges, each once.
-fn ends(edges: [Edge]) -> List<Corner> {
-  claim every corner: Corner {
-    result.has(corner) == any edge in edges { is_end_of(edge, corner) }
-  }
-
-  claim result.all_distinct(corner => corner)
-
-  var corners = Set<Corner>()
-  for done, side in [Side.south, Side.west, Side.north, Side.east] {
-    invariant every corner in corners {
-      any edge in edges { is_end_of(edge, corner) }
-    }
-
-    invariant every edge in edges {
-      every corner: Corner {
-        if is_end_of(edge, corner)
-            and ((done > 0 and edge.side == :south)
-              or (done > 1 and edge.side == :west)
-              or (done > 2 and edge.side == :north)
-              or (done > 3 and edge.side == :east)) {
-          corners.has(corner)
-        }
-      }
-    }
-
-    spec before = corners
-    for seen, edge in edges {
-      invariant every corner in before { corners.has(corner) }
-      invariant every i in 0..seen {
-        every corner: Corner {
-          if edges[i].side == side and is_end_of(edges[i], corner) { corners.has(corner) }
-        }
-      }
-
-      if edge.side != side { continue }
-      (start, end) = (edge.start(), edge.end())
-
-      corners.extend(if side is :north | :east { [start, end] } else { [end, start] })
-    }
-  }
-
-  corners.into_list()
 }
 
 // The rest of this file is the terms that the claims about putting down use.
