@@ -304,8 +304,7 @@ pub fn join_onto<C: Owned + Copy, E: EdgeValue + Equal, K: Owned + Copy + Equal>
   other: Grid<C, E, K>,
   side: Side,
 ) -> Grid<C, E, K> {
-  spec at =
-    Cell(if side is :west { other.width } else { 0 }, if side is :north { other.height } else { 0 })
+  spec at = grid.place_beside(other, side, 0)
 
   claim if succeeds {
     every edge: Edge { result.matches_edge(grid, at, edge) }
@@ -437,35 +436,41 @@ pub fn join_at_zero_and_plainly<C: Owned + Copy, E: EdgeValue + Equal, K: Owned 
     prove every corner: Corner {
       if one.has_corner(corner) { one.same_corner(two, corner) }
     } by {
-      spec ours = Corner(corner.x - at.x, corner.y - at.y)
-      spec theirs = Corner(corner.x - other_at.x, corner.y - other_at.y)
+      spec in_grid = Corner(corner.x - at.x, corner.y - at.y)
+      spec in_other = Corner(corner.x - other_at.x, corner.y - other_at.y)
       prove one.is_joined_corner(grid, at, other, other_at, filler.corner, corner)
-      if grid.shares_corner(other, beside, ours) {
-        prove grid.has_border_corner(side, ours)
-        prove identical(one.shifted_corner(ours, at.x, at.y), two.shifted_corner(ours, at.x, at.y))
-      } else if grid.has_corner(ours) {
-        prove two.matches_corner(grid, at, ours)
+      if grid.shares_corner(other, beside, in_grid) {
+        prove grid.has_border_corner(side, in_grid)
+        prove identical(
+          one.shifted_corner(in_grid, at.x, at.y),
+          two.shifted_corner(in_grid, at.x, at.y),
+        )
+      } else if grid.has_corner(in_grid) {
+        prove two.matches_corner(grid, at, in_grid)
       } else {
-        prove other.has_corner(theirs)
-        prove two.matches_corner(other, other_at, theirs)
+        prove other.has_corner(in_other)
+        prove two.matches_corner(other, other_at, in_other)
       }
     }
 
     prove every edge: Edge {
       if one.has_edge(edge) and edge.side != side.opposite() { one.same_edge(two, edge) }
     } by {
-      spec ours = Cell(edge.cell.x - at.x, edge.cell.y - at.y).edge(edge.side)
-      spec theirs = Cell(edge.cell.x - other_at.x, edge.cell.y - other_at.y).edge(edge.side)
+      spec in_grid = Cell(edge.cell.x - at.x, edge.cell.y - at.y).edge(edge.side)
+      spec in_other = Cell(edge.cell.x - other_at.x, edge.cell.y - other_at.y).edge(edge.side)
       prove one.is_joined_edge(grid, at, other, other_at, filler.edge, edge)
-      if grid.shares_edge(other, beside, side, ours) {
-        prove grid.has_border_edge(side, ours)
-        prove identical(one.shifted_edge(ours, at.x, at.y), two.shifted_edge(ours, at.x, at.y))
-      } else if grid.has_edge(ours) {
-        prove not other.has_edge(theirs)
-        prove two.matches_edge(grid, at, ours)
+      if grid.shares_edge(other, beside, side, in_grid) {
+        prove grid.has_border_edge(side, in_grid)
+        prove identical(
+          one.shifted_edge(in_grid, at.x, at.y),
+          two.shifted_edge(in_grid, at.x, at.y),
+        )
+      } else if grid.has_edge(in_grid) {
+        prove not other.has_edge(in_other)
+        prove two.matches_edge(grid, at, in_grid)
       } else {
-        prove other.has_edge(theirs)
-        prove two.matches_edge(other, other_at, theirs)
+        prove other.has_edge(in_other)
+        prove two.matches_edge(other, other_at, in_other)
       }
     }
 

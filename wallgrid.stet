@@ -18,6 +18,7 @@ part src/overwrite
 part src/seam
 part src/rim
 part src/paste
+part src/layout
 part src/join
 part src/join_at
 part src/outline

@@ -21,12 +21,9 @@ pub fn Grid.joined<C: Owned + Copy, E: EdgeValue + Equal, K: Owned + Copy + Equa
   edge_rule: fn(Disagreement<Edge, E>) -> E fails F,
   corner_rule: fn(Disagreement<Corner, K>) -> K fails F,
 ) -> Grid<C, E, K> fails LengthMismatch | F {
-  spec is_across = side is :east | :west
-  spec fits = if is_across { @height == other.height } else { @width == other.width }
-  spec self_at =
-    Cell(if side is :west { other.width } else { 0 }, if side is :north { other.height } else { 0 })
-  spec other_at =
-    Cell(if side is :east { @width } else { 0 }, if side is :south { @height } else { 0 })
+  spec fits = if side is :east | :west { @height == other.height } else { @width == other.width }
+  spec self_at = @place_beside(other, side, 0)
+  spec other_at = other.place_beside(self, side.opposite(), 0)
   spec beside = Cell(other_at.x - self_at.x, other_at.y - self_at.y)
 
   claim never panics
@@ -42,11 +39,8 @@ pub fn Grid.joined<C: Owned + Copy, E: EdgeValue + Equal, K: Owned + Copy + Equa
   }
 
   claim if succeeds {
-    result.width == @width + if is_across { other.width } else { 0 }
-  }
-
-  claim if succeeds {
-    result.height == @height + if is_across { 0 } else { other.height }
+    result.width == max(self_at.x + @width, other_at.x + other.width)
+      and result.height == max(self_at.y + @height, other_at.y + other.height)
   }
 
   claim if succeeds { result.matches_up_to_seam(self, self_at, side) }
@@ -83,43 +77,37 @@ pub fn Grid.joined<C: Owned + Copy, E: EdgeValue + Equal, K: Owned + Copy + Equa
     fail LengthMismatch { existing: @length(side), incoming: other.length(side) }
   }
 
-  ours = other.attachment(side.opposite())
-  at = @attachment(side).shifted(-ours.x, -ours.y)
-  seam = @settle(other, at, @border(side), @border_corners(side), edge_rule, corner_rule)
+  layout = @layout(other, side, 0)
+  seam = @settle(other, layout.beside, @border(side), @border_corners(side), edge_rule, corner_rule)
+
+  // There's no filler to lay the grids over, as `joined_at` does, but they leave no gap. So each
+  // value is copied once, starting with the grid that's at (0, 0).
   var both = if side is :east | :south {
-    @followed_by(other, side)
+    @followed_by(other, layout.other_at, side)
   } else {
-    other.followed_by(self, side.opposite())
+    other.followed_by(self, layout.self_at, side.opposite())
   }
 
   spec unstitched = both
   prove every (edge, _) in seam.edges { @has_edge(edge) }
   prove every (corner, _) in seam.corners { @has_corner(corner) }
-  prove ours.x + @width <= both.width and ours.y + @height <= both.height
-  both.stitch(seam, ours)
-  proof stitching_leaves_the_rest(unstitched, both, seam, ours, self, ours, side)
-  proof stitching_leaves_the_rest(
-    unstitched,
-    both,
-    seam,
-    ours,
-    other,
-    @attachment(side),
-    side.opposite(),
-  )
+  prove layout.self_at.x + @width <= both.width and layout.self_at.y + @height <= both.height
+  both.stitch(seam, layout.self_at)
+  proof stitching_leaves_the_rest(unstitched, both, seam, self_at, self, self_at, side)
+  proof stitching_leaves_the_rest(unstitched, both, seam, self_at, other, other_at, side.opposite())
   both
 }
 
-// Puts `other` to the east or the south. The line that they share has this grid's values.
-fn Grid.followed_by(self, other: Grid<C, E, K>, side: Side) -> Grid<C, E, K> {
+// Puts `other` at `at`, which is against the east or the south side. The line that they share has
+// this grid's values.
+fn Grid.followed_by(self, other: Grid<C, E, K>, at: Cell, side: Side) -> Grid<C, E, K> {
   require side is :east | :south, @length(side) == other.length(side)
-  claim result.width == @attachment(side).x + other.width
-  claim result.height == @attachment(side).y + other.height
+  require at == if side is :east { Cell(@width, 0) } else { Cell(0, @height) }
+  claim result.width == at.x + other.width and result.height == at.y + other.height
   claim result.matches_up_to_seam(self, Cell(0, 0), side)
-  claim result.matches_up_to_seam(other, @attachment(side), side.opposite())
+  claim result.matches_up_to_seam(other, at, side.opposite())
 
   proof edge_value_laws<E>()
-  at = @attachment(side)
   both = Grid.filled_by(
     at.x + other.width,
     at.y + other.height,
@@ -186,15 +174,6 @@ fn Grid.followed_by(self, other: Grid<C, E, K>, side: Side) -> Grid<C, E, K> {
   }
 
   both
-}
-
-// Where the north-west cell of a grid that's attached to this side ends up in the joined grid.
-fn Grid.attachment(self, side: Side) -> Cell {
-  match side {
-    :east => Cell(@width, 0)
-    :south => Cell(0, @height)
-    :north | :west => Cell(0, 0)
-  }
 }
 
 // Whether all of `inner` is found in this grid, apart from the edges and corners along one side.

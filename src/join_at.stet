@@ -88,59 +88,32 @@ pub fn Grid.joined_at<C: Owned + Copy, E: EdgeValue + Equal, K: Owned + Copy + E
 
   if not (-other.length(side) <= offset <= @length(side)) { fail @out_of_bounds() }
 
-  at = match side {
-    :north => Cell(offset, -other.height)
-    :east => Cell(@width, offset)
-    :south => Cell(offset, @height)
-    :west => Cell(-other.width, offset)
-  }
-
+  layout = @layout(other, side, offset)
   (from, to) = (max(offset, 0), min(offset + other.length(side), @length(side)))
   (edges, corners) = (@border(side), @border_corners(side))
-  prove every edge in edges[from..to] { @shares_edge(other, at, side, edge) }
-  prove every corner in corners[from..to + 1] { @shares_corner(other, at, corner) }
-  seam = @settle(other, at, edges[from..to], corners[from..to + 1], edge_rule, corner_rule)
+  prove every edge in edges[from..to] { @shares_edge(other, layout.beside, side, edge) }
+  prove every corner in corners[from..to + 1] { @shares_corner(other, layout.beside, corner) }
+  seam =
+    @settle(other, layout.beside, edges[from..to], corners[from..to + 1], edge_rule, corner_rule)
+
+  prove layout.width == max(self_at.x + @width, other_at.x + other.width)
+  prove layout.height == max(self_at.y + @height, other_at.y + other.height)
+
+  // A caller's `claim never panics` covers this call's `require`, but not one inside `filled`.
+  var both = Grid.uniform(layout.width, layout.height, filler.cell, filler.edge, filler.corner)
 
   // The grids go over the filler, so they keep the edges and corners that they share with spare
   // cells.
-  ours = Cell(max(-at.x, 0), max(-at.y, 0))
-  width = ours.x + max(@width, at.x + other.width)
-  height = ours.y + max(@height, at.y + other.height)
-  prove width == max(self_at.x + @width, other_at.x + other.width)
-  prove height == max(self_at.y + @height, other_at.y + other.height)
-
-  // A caller's `claim never panics` covers this call's `require`, but not one inside `filled`.
-  var both = Grid.uniform(width, height, filler.cell, filler.edge, filler.corner)
-  both.overwrite(other, at.shifted(ours.x, ours.y))
-  both.overwrite(self, ours)
+  both.overwrite(other, layout.other_at)
+  both.overwrite(self, layout.self_at)
   prove every (edge, _) in seam.edges { @has_edge(edge) }
   prove every (corner, _) in seam.corners { @has_corner(corner) }
-  prove ours.x + @width <= both.width and ours.y + @height <= both.height
-  both.stitch(seam, ours)
+  prove layout.self_at.x + @width <= both.width and layout.self_at.y + @height <= both.height
+  both.stitch(seam, layout.self_at)
   both
 }
 
 // The rest of this file is the terms that the claims about joining at an offset use.
-
-// Whether the two sides have at least a corner in common.
-pub spec fn Grid.touches(self, other: Grid<C, E, K>, side: Side, offset: Int) -> Bool {
-  if side is :east | :west {
-    offset <= @height and offset + other.height >= 0
-  } else {
-    offset <= @width and offset + other.width >= 0
-  }
-}
-
-// Where this grid's north-west cell ends up, if the sides touch.
-pub spec fn Grid.place_beside(self, other: Grid<C, E, K>, side: Side, offset: Int) -> Cell {
-  along = if @touches(other, side, offset) and offset < 0 { -offset } else { 0 }
-  match side {
-    :north => Cell(along, other.height)
-    :east => Cell(0, along)
-    :south => Cell(along, 0)
-    :west => Cell(other.width, along)
-  }
-}
 
 // These two say that both grids have a position, if `other` is placed at `at`.
 
