@@ -6,6 +6,9 @@ import ./wallgrid {
   turning_a_lift_gives_a_lift,
 }
 
+// The most corners that a grid is proved to be made with. No memory could hold that many.
+const max_corners = 1 << 56
+
 // Each cell of a grid has all of its edges and corners, and no edge dangles.
 pub proof fn parts_belong_together<C: Owned + Copy, E: EdgeValue, K: Owned + Copy>(
   grid: Grid<C, E, K>,
@@ -68,7 +71,7 @@ pub fn fill<C: Owned + Copy, E: EdgeValue, K: Owned + Copy>(
   edge: E,
   corner: K,
 ) -> Grid<C, E, K> {
-  require (width + 1) * (height + 1) <= 1 << 56
+  require (width + 1) * (height + 1) <= max_corners
   claim never panics
 
   Grid.filled(width, height, cell, edge, corner)
@@ -501,7 +504,7 @@ pub fn join_at_any_offset<C: Owned + Copy, E: EdgeValue + Equal, K: Owned + Copy
   spec width = max(at.x + grid.width, other_at.x + other.width)
   spec height = max(at.y + grid.height, other_at.y + other.height)
 
-  proved require if grid.touches(other, side, offset) { (width + 1) * (height + 1) <= 1 << 56 }
+  proved require if grid.touches(other, side, offset) { (width + 1) * (height + 1) <= max_corners }
   claim never panics
 
   grid.joined_at(other, side, offset, filler, edge_rule, corner_rule)

@@ -5,7 +5,7 @@ part of wallgrid
 // Holds a C on each cell, an E on each edge and a K on each corner, including those on its border.
 //
 // An edge is stored once, as it's seen looking east or south, under the x and y of the cell that it
-// is the west or north side of.
+// is the west or north side of. Only `filled_by` may build a Grid, since it enforces E's laws.
 pub type Grid<C: Owned + Copy, E: EdgeValue, K: Owned + Copy> {
   pub readonly width: Size,
   pub readonly height: Size,
@@ -21,6 +21,10 @@ pub type Grid<C: Owned + Copy, E: EdgeValue, K: Owned + Copy> {
     corner_values.width == width + 1 and corner_values.height == height + 1
 
 Grid is Equal
+
+// The greatest width or height. A side has one more corner than it has cells, and that number has
+// to be a Size too.
+const max_length = Size.largest() - 1
 
 // Something would reach beyond a grid of this size.
 pub data OutOfBounds { width: Size, height: Size }
@@ -51,7 +55,7 @@ pub inline fn Grid.filled(width: Size, height: Size, cell: C, edge: E, corner: K
 // can do that from the sizes at each call. If `filled` had the `require` itself, a program under
 // `must only panic explicitly` would have to prove it too.
 fn Grid.uniform(width: Size, height: Size, cell: C, edge: E, corner: K) -> Grid<C, E, K> {
-  require width < 1 << 56, height < 1 << 56, (width + 1) * (height + 1) <= Int.max_value()
+  require width <= max_length, height <= max_length, (width + 1) * (height + 1) <= Int.max_value()
   claim never panics
   claim result.width == width and result.height == height
 
@@ -88,6 +92,8 @@ pub fn Grid.filled_by<C: Owned + Copy, E: EdgeValue, K: Owned + Copy, F>(
     }
   }
 
+  // This does nothing when it runs, but a release that reaches it has to prove E's laws. Every grid
+  // has to be made by this function, or an edge type that breaks them could get past.
   edge_laws.enforce<E>([])
   Grid {
     width,

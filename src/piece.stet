@@ -45,7 +45,11 @@ pub fn Grid.lifted(self, cells: Set<Cell>) -> (Piece<C, E, K>, Cell) fails OutOf
 
 // The north-west cell, width and height of the smallest rectangle that holds these cells.
 fn bounds(cells: Set<Cell>) -> (Cell, Size, Size) {
-  require every cell in cells { 0 <= cell.x < 1 << 56 and 0 <= cell.y < 1 << 56 }
+  // This is true of any grid's cells, and makes the rectangle's width and height fit in a Size.
+  require every cell in cells {
+    0 <= cell.x < Size.largest() and 0 <= cell.y < Size.largest()
+  }
+
   claim is_bounded_by(cells, result.0, result.1, result.2)
   claim if cells.is_empty() { result.0 == Cell(0, 0) }
 
@@ -96,6 +100,10 @@ pub fn Piece.has_edge(self, edge: Edge) -> Bool { @edge(edge) is not none }
 pub fn Piece.has_corner(self, corner: Corner) -> Bool { @corner(corner) is not none }
 
 // These three return none for whatever belongs to none of the piece's cells.
+//
+// `cell` and `corner` test the bounds themselves, and don't go through the grid's `cell` and
+// `corner` as `edge` does through its `edge`. `patch_for` calls them from closures that it passes
+// to `filled_by`, whose claims weren't proved for a closure that called the shorter form.
 
 pub fn Piece.cell(self, cell: Cell) -> read C? {
   if @values.has_cell(cell) and @values.cell_at(cell) is some(value) { value } else { none }

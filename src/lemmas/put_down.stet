@@ -24,7 +24,8 @@ proof fn seam_corners_end_seam_edges<C: Owned + Copy, E: EdgeValue, K: Owned + C
   at: Cell,
   edges: [Edge],
 ) {
-  require 0 <= at.x <= 1 << 56, 0 <= at.y <= 1 << 56
+  // This is true of any position in a grid, and keeps the cells around a corner in Int's range.
+  require 0 <= at.x <= Size.largest(), 0 <= at.y <= Size.largest()
   require every edge in edges { piece.is_entered_by(at, edge) }
   require every edge: Edge {
     if piece.is_entered_by(at, edge) { edges.has(edge) }
