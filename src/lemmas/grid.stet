@@ -1,4 +1,4 @@
-// Lemmas about edge values, and about when two grids are the same.
+// Lemmas about edge values, and about when two grids have the same values.
 
 part of wallgrid
 
@@ -58,4 +58,17 @@ internal proof fn same_values_same_grid<C: Owned + Copy, E: EdgeValue, K: Owned 
   same_values_same_plane(a.eastward, b.eastward)
   same_values_same_plane(a.southward, b.southward)
   same_values_same_plane(a.corner_values, b.corner_values)
+}
+
+// An edge that's found in its place from one side is found there from the other.
+internal proof fn matches_from_both_sides<C: Owned + Copy, E: EdgeValue, K: Owned + Copy>(
+  grid: Grid<C, E, K>,
+  inner: Grid<C, E, K>,
+  at: Cell,
+  edge: Edge,
+) {
+  require inner.has_edge(edge), 0 <= at.x <= grid.width, 0 <= at.y <= grid.height
+  claim if grid.matches_edge(inner, at, edge.opposite()) { grid.matches_edge(inner, at, edge) }
+
+  edge_value_laws<E>()
 }
