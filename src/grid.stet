@@ -122,6 +122,11 @@ pub fn Grid.has_corner(self, corner: Corner) -> Bool {
   0 <= corner.x <= @width and 0 <= corner.y <= @height
 }
 
+// How many cells long one side is.
+fn Grid.length(self, side: Side) -> Size {
+  if side is :east | :west { @height } else { @width }
+}
+
 // Whether a rectangle of this size fits in the grid, with its north-west cell at `at`.
 fn Grid.has_room(self, at: Cell, width: Int, height: Int) -> Bool {
   width >= 0 and height >= 0 and 0 <= at.x <= @width - width and 0 <= at.y <= @height - height

@@ -144,10 +144,6 @@ pub spec fn Grid.has_border_corner(self, side: Side, corner: Corner) -> Bool {
   @has_corner(corner) and @has_corner_on(side, Cell(0, 0), corner)
 }
 
-fn Grid.length(self, side: Side) -> Size {
-  if side is :east | :west { @height } else { @width }
-}
-
 fn row_by_row<T>(width: Size, height: Size, position: fn(Int, Int) -> T) -> List<T> {
   List.filled_by(width * height, i => position(i % width, i / width))
 }

@@ -73,25 +73,3 @@ pub fn Grid.paste<C: Owned + Copy, E: EdgeValue + Equal, K: Owned + Copy + Equal
   prove every (edge, _) in seam.edges { @has_edge(edge) }
   @stitch(seam, Cell(0, 0))
 }
-
-// These two say whether a position is on this grid's rim, when it's placed at `at`.
-
-pub spec fn Grid.has_rim_edge(self, at: Cell, edge: Edge) -> Bool {
-  middle = edge.midpoint().relative_to(at)
-  is_on_rim(middle.x, middle.y, 2 * @width, 2 * @height)
-}
-
-pub spec fn Grid.has_rim_corner(self, at: Cell, corner: Corner) -> Bool {
-  is_on_rim(corner.x - at.x, corner.y - at.y, @width, @height)
-}
-
-// Whether the edge is on the rim, and is named from the side that a rule sees it from.
-pub spec fn Grid.is_entered_by(self, at: Cell, edge: Edge) -> Bool {
-  is_inside = 0 <= edge.cell.x - at.x < @width and 0 <= edge.cell.y - at.y < @height
-  is_line = @width == 0 or @height == 0
-  @has_rim_edge(at, edge) and if is_line { edge.side is :east | :south } else { not is_inside }
-}
-
-spec fn is_on_rim(x: Int, y: Int, width: Int, height: Int) -> Bool {
-  0 <= x <= width and 0 <= y <= height and not (0 < x < width and 0 < y < height)
-}

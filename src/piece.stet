@@ -101,9 +101,9 @@ pub fn Piece.has_corner(self, corner: Corner) -> Bool { @corner(corner) is not n
 
 // These three return none for whatever belongs to none of the piece's cells.
 //
-// `cell` and `corner` test the bounds themselves, and don't go through the grid's `cell` and
-// `corner` as `edge` does through its `edge`. `patch_for` calls them from closures that it passes
-// to `filled_by`, whose claims weren't proved for a closure that called the shorter form.
+// `cell` and `corner` are written the long way for a proof's sake. `try @values.cell(cell)` gives
+// the same answers, but the claims of `filled_by` weren't proved for a closure that called that
+// form, and `patch_for` passes it such closures.
 
 pub fn Piece.cell(self, cell: Cell) -> read C? {
   if @values.has_cell(cell) and @values.cell_at(cell) is some(value) { value } else { none }

@@ -179,15 +179,3 @@ pub spec fn Grid.refuses<C: Owned + Copy, E: EdgeValue + Equal, K: Owned + Copy 
         ) is not none
     }
 }
-
-// These two are about a position in the grid on which the piece is placed at `at`.
-
-// Whether the edge leads from a cell that isn't the piece's into one that is.
-pub spec fn Piece.is_entered_by(self, at: Cell, edge: Edge) -> Bool {
-  (x, y) = (edge.cell.x - at.x, edge.cell.y - at.y)
-  not @covers(x, y) and @covers(x + edge.side.dx, y + edge.side.dy)
-}
-
-pub spec fn Piece.has_seam_corner(self, at: Cell, corner: Corner) -> Bool {
-  0 < @cells_around(at, corner) < 4
-}

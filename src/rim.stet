@@ -169,3 +169,39 @@ fn corners_along(edges: [Edge]) -> List<Corner> {
 fn Edge.ends_from_north_west(self) -> [Corner; 2] {
   if @side is :north | :east { [@start(), @end()] } else { [@end(), @start()] }
 }
+
+// The rest of this file is the terms that the claims about rims use.
+
+// These two say whether a position is on this grid's rim, when it's placed at `at`.
+
+pub spec fn Grid.has_rim_edge(self, at: Cell, edge: Edge) -> Bool {
+  middle = edge.midpoint().relative_to(at)
+  is_on_rim(middle.x, middle.y, 2 * @width, 2 * @height)
+}
+
+pub spec fn Grid.has_rim_corner(self, at: Cell, corner: Corner) -> Bool {
+  is_on_rim(corner.x - at.x, corner.y - at.y, @width, @height)
+}
+
+// Whether the edge is on the rim, and is named from the side that a rule sees it from.
+pub spec fn Grid.is_entered_by(self, at: Cell, edge: Edge) -> Bool {
+  is_inside = 0 <= edge.cell.x - at.x < @width and 0 <= edge.cell.y - at.y < @height
+  is_line = @width == 0 or @height == 0
+  @has_rim_edge(at, edge) and if is_line { edge.side is :east | :south } else { not is_inside }
+}
+
+spec fn is_on_rim(x: Int, y: Int, width: Int, height: Int) -> Bool {
+  0 <= x <= width and 0 <= y <= height and not (0 < x < width and 0 < y < height)
+}
+
+// These two are about a position in the grid on which the piece is placed at `at`.
+
+// Whether the edge leads from a cell that isn't the piece's into one that is.
+pub spec fn Piece.is_entered_by(self, at: Cell, edge: Edge) -> Bool {
+  (x, y) = (edge.cell.x - at.x, edge.cell.y - at.y)
+  not @covers(x, y) and @covers(x + edge.side.dx, y + edge.side.dy)
+}
+
+pub spec fn Piece.has_seam_corner(self, at: Cell, corner: Corner) -> Bool {
+  0 < @cells_around(at, corner) < 4
+}
